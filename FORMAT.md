@@ -39,3 +39,15 @@ Modes and commands are numbered from 0. The file has these parts, and nothing af
    or the mode that it enters. Then each chord has three bytes. Bits 0 to 8 are the keys that have
    to be down, dots 1 to 8 and then space, and bits 9 to 17 are the wildcards. No key is both, and
    at least one is either.
+
+## The lookup
+
+A mode has its own bindings, and those of every mode beneath it. After each chord, the old lookup
+compares them with the chords pressed so far.
+
+1. If a binding is complete, it fires. If several are, the one in the highest mode wins, and then
+   the earliest in the file. There is no timer, so a short binding beats a longer one in any mode.
+2. Otherwise, if a binding has begun, the lookup waits for another chord.
+3. Otherwise, a single chord is typed if the current mode isn't silent, and the chord is space alone
+   or dots without space.
+4. Otherwise, all the chords so far are ignored.

@@ -41,6 +41,15 @@ struct bkb_table {
   struct bkb_binding bindings[BKB_MAX_BINDINGS];
 };
 
+/* A keyboard's mode, and the chords of a sequence that it hasn't finished. It starts as zeros. */
+struct bkb_state {
+  int mode;
+  int count;
+  unsigned chords[BKB_MAX_STEPS];
+};
+
+enum { BKB_WAITING = -1, BKB_TYPED = -2, BKB_IGNORED = -3 };
+
 /* names.c. The searches return -1 if there's no such name. */
 int bkb_is_name(const char *name, size_t size);
 int bkb_find_mode(const struct bkb_table *table, const char *name);
@@ -50,5 +59,11 @@ int bkb_find_command(const struct bkb_table *table, const char *name);
    or what's wrong with line `*line_number`. */
 const char *bkb_parse(struct bkb_table *table, char *source, size_t size, size_t *line_number);
 void bkb_write(const struct bkb_table *table, FILE *out);
+
+/* reader.c. Returns 0 if the file is damaged. */
+int bkb_read(struct bkb_table *table, const unsigned char *data, size_t size);
+
+/* lookup.c. Returns the index of the binding that fired, BKB_WAITING, BKB_TYPED or BKB_IGNORED. */
+int bkb_press(const struct bkb_table *table, struct bkb_state *state, unsigned chord);
 
 #endif

@@ -71,3 +71,49 @@ test "the writer stops where the old tables are full" {
   expect Legacy.pack("mode a\n{bindings}") fails SourceError { line_number: 4098, .. }
   expect Legacy.pack("mode {name}\nmode {name}a") fails SourceError { line_number: 2, .. }
 }
+
+const layered = """
+  mode base
+  mode top over base silent
+  command a
+  command b
+  bind base s1 enter top
+  bind base s27? run a
+  bind base s27 run b
+  bind base s3 1 run a
+  bind top s2 run b
+  bind top s1 1 run b
+  """
+
+fn replay(presses: [Chord]) -> List<Answer> {
+  OldTable.load(Legacy.pack(layered)).replay(0, presses)
+}
+
+fn ran(binding: Size, target: Str) -> Answer { :ran(Firing { binding, target }) }
+
+const entered_top = Answer.entered(Firing { binding: 0, target: "top" })
+
+test "an unbound chord types, unless it mixes space with dots or the mode is silent" {
+  expect replay([0x001, 0x0ff, 0x100, 0x108]) == [:typed, :typed, :typed, :ignored]
+  expect replay([0x101, 0x001]) == [entered_top, :ignored]
+}
+
+test "a wildcard may be up or down, and the earlier binding wins" {
+  expect replay([0x102, 0x142, 0x182]) == [ran(1, "a"), ran(1, "a"), :ignored]
+}
+
+test "a sequence waits, and a wrong chord drops all of it" {
+  expect replay([0x104, 0x001]) == [:waiting, ran(3, "a")]
+  expect replay([0x104, 0x002, 0x001]) == [:waiting, :ignored, :typed]
+}
+
+test "a higher mode wins, unless its binding is longer" {
+  expect replay([0x101, 0x102, 0x142]) == [entered_top, ran(4, "b"), ran(1, "a")]
+  expect replay([0x101, 0x101, 0x001]) == [entered_top, entered_top, :ignored]
+}
+
+test "the old reader refuses a file that's cut short or too long" {
+  packed = Legacy.pack(layered)
+  for size in 0..packed.size { expect OldTable.load(packed[..size]) fails Unreadable {} }
+  expect OldTable.load(packed + [0]) fails Unreadable {}
+}
