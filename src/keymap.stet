@@ -1,0 +1,22 @@
+// What a binding file holds. Modes, commands and bindings are known by their indexes.
+import ./chords { Length, Pattern }
+
+// The mode that the keyboard starts in.
+pub const start = 0
+
+// Names end up in speech, so they can't hold anything that a terminal would act on.
+pub type Name = Text where is_name(it)
+
+fn is_name(text: Str) -> Bool {
+  text.split('-').all(word => word.size > 0 and word.bytes.all(c => c is 'a'..='z' | '0'..='9'))
+}
+
+pub data Mode {
+  name: Name,
+  beneath: List<Size>,  // Every mode that this one inherits from, nearest first.
+  is_silent: Bool,
+}
+
+pub type Action = run(Size) | enter(Size)
+pub data Binding { mode: Size, length: Length, pattern: Pattern, action: Action }
+pub data Keymap { modes: List<Mode>, commands: List<Name>, bindings: List<Binding> }
