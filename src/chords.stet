@@ -16,3 +16,56 @@ pub type Presses = u64
 // The sequences in which some keys are down and some are up. Any other key is a wildcard, and so
 // are all the keys of the chords after a binding's last.
 pub data Pattern { down: Presses, up: Presses } where (down & up) == 0
+
+pub fn Pattern.matches(self, presses: Presses) -> Bool {
+  (presses & @down) == @down and (presses & @up) == 0
+}
+
+pub fn Pattern.overlaps(self, other: Pattern) -> Bool {
+  ((@down | other.down) & (@up | other.up)) == 0
+}
+
+pub fn Pattern.intersection(self, other: Pattern) -> Pattern {
+  require @overlaps(other)
+
+  Pattern { down: @down | other.down, up: @up | other.up }
+}
+
+// The keys that are wildcards here, but matter to `other`.
+fn Pattern.undecided(self, other: Pattern) -> Presses { (other.down | other.up) & ~(@down | @up) }
+
+// Finds a sequence that matches this pattern and none of `avoided`, with no needless key down.
+//
+// Several patterns may cover this one between them, and four chords are too many to try in turn. So
+// this settles one key at a time, as a SAT solver does, taking it from the pattern that's closest
+// to covering what's left.
+pub fn Pattern.find_outside(self, avoided: [Pattern]) -> Presses? {
+  near = avoided.filter(other => @overlaps(other))
+  if not near.any(other => other.matches(@down)) { return @down }
+
+  closest = near.min_by(other => @undecided(other).count_ones()) else panic("one of them matched")
+  open = @undecided(closest)
+  if open == 0 { return none }
+
+  key = u64(1) << (63 - open.leading_zeros())
+  released = Pattern { down: @down, up: @up | key }
+  pressed = Pattern { down: @down | key, up: @up }
+  released.find_outside(near) else pressed.find_outside(near)
+}
+
+// Like `find_outside`, but each of the first `length` chords has a key down, since nobody can press
+// an empty one.
+pub fn Pattern.find_presses(self, length: Length, avoided: [Pattern]) -> Presses? {
+  @find_outside(empty_chords[..length] + avoided)
+}
+
+const empty_chords = [
+  Pattern { down: 0, up: all_keys },
+  Pattern { down: 0, up: all_keys << key_count },
+  Pattern { down: 0, up: all_keys << (2 * key_count) },
+  Pattern { down: 0, up: all_keys << (3 * key_count) },
+]
+
+pub fn unpack(presses: Presses, length: Length) -> List<Chord> {
+  List.filled_by(length, step => Chord((presses >> (step * key_count)) & all_keys))
+}
