@@ -1,0 +1,62 @@
+// Which binding wins when keys match several.
+import ./chords { Pattern, Presses }
+import ./keymap { Keymap }
+
+// Keys that fire a binding, when they're pressed in a mode.
+pub data Move { mode: Size, binding: Size, presses: Presses }
+
+// Whether the mode has this binding, as its own or from a mode beneath it.
+pub fn is_active(map: Keymap, mode: Size, binding: Size) -> Bool {
+  owner = map.bindings[binding].mode
+  owner == mode or map.modes[mode].beneath.has(owner)
+}
+
+// The old lookup's steps come to one order: the shorter binding, then the higher mode, then the
+// earlier in the file. A mode only lies over earlier ones, so the higher has the larger index.
+pub fn outranks(map: Keymap, rival: Size, binding: Size) -> Bool {
+  a = map.bindings[rival]
+  b = map.bindings[binding]
+  if a.length != b.length { return a.length < b.length }
+  if a.mode != b.mode { return a.mode > b.mode }
+  rival < binding
+}
+
+// The bindings that may take keys from this one in the mode.
+pub fn rivals(map: Keymap, mode: Size, binding: Size) -> List<Size> {
+  pattern = map.bindings[binding].pattern
+  var found = List<Size>()
+  for rival, other in map.bindings {
+    if pattern.overlaps(other.pattern)
+        and outranks(map, rival, binding)
+        and is_active(map, mode, rival) {
+      found.push(rival)
+    }
+  }
+
+  found
+}
+
+pub fn patterns(map: Keymap, bindings: [Size]) -> List<Pattern> {
+  bindings.map(binding => map.bindings[binding].pattern)
+}
+
+// Returns none if no keys fire the binding in this mode.
+fn find_move(map: Keymap, mode: Size, binding: Size) -> Move? {
+  if not is_active(map, mode, binding) { return none }
+
+  own = map.bindings[binding]
+  presses = try own.pattern.find_presses(own.length, patterns(map, rivals(map, mode, binding)))
+  Move { mode, binding, presses }
+}
+
+// Returns a move for each binding in each mode where it can fire.
+pub fn find_moves(map: Keymap) -> List<Move> {
+  var moves = List<Move>()
+  for mode in 0..map.modes.size {
+    for binding in 0..map.bindings.size {
+      if find_move(map, mode, binding) is some(move) { moves.push(move) }
+    }
+  }
+
+  moves
+}

@@ -1,0 +1,77 @@
+// Small generated binding files, and what the old lookup does when every chord is tried on them.
+import random
+import ./chords { Chord }
+import ./keymap { Keymap }
+import ./legacy { Answer, Legacy, OldTable }
+import ./reader
+
+pub fn keymap_of(source: Str) -> Keymap { reader.read_keymap(Legacy.pack(source)) }
+
+// Bindings only name dot 1, dot 2 and space, so they often collide, and dot 3 can stand for all the
+// other keys.
+const all_chords: List<Chord> = [1, 2, 3, 4, 5, 6, 7, 256, 257, 258, 259, 260, 261, 262, 263]
+
+fn random_chord(edit rng: random.Rng) -> Text {
+  var chord = ""
+  for key in ["s", "1", "2"] {
+    match rng.below(5) {
+      0 | 1 => chord += key
+      2 => chord += "{key}?"
+      else => {}
+    }
+  }
+
+  if chord == "" or rng.below(8) == 0 { chord + "*" } else { chord }
+}
+
+pub fn random_source(seed: u64) -> Text {
+  var rng = random.new(seed), source = ""
+  mode_count = 1 + rng.below(5)
+  for mode in 0..mode_count {
+    source += "mode m{mode}"
+    if mode > 0 and rng.below(2) == 0 { source += " over m{rng.below(mode)}" }
+    source += if rng.below(3) == 0 { " silent\n" } else { "\n" }
+  }
+
+  for command in 0..5 { source += "command c{command}\n" }
+  for _ in 0..rng.below(20) {
+    source += "bind m{rng.below(mode_count)}"
+    for _ in 0..[1, 1, 1, 1, 2, 2, 2, 3, 3, 4][rng.below(10)] {
+      source += " {random_chord(edit rng)}"
+    }
+
+    if rng.below(2) == 0 {
+      source += " enter m{rng.below(mode_count)}\n"
+    } else {
+      source += " run c{rng.below(5)}\n"
+    }
+  }
+
+  source
+}
+
+// What the old lookup did on the last of some chords.
+pub data Trial { mode: Size, presses: List<Chord>, answer: Answer }
+
+pub fn Trial.fired(self) -> Size? {
+  if @answer is :ran(firing) | :entered(firing) { firing.binding } else { none }
+}
+
+// Tries every chord in every mode, and goes on for as long as the old lookup waits.
+pub fn try_everything(source: Str) -> List<Trial> {
+  old_table = OldTable.load(Legacy.pack(source))
+  var trials = List<Trial>()
+  for mode in 0..source.count("mode ") {
+    var unfinished: List<List<Chord>> = [[]]
+    while unfinished.pop() is some(begun) {
+      for chord in all_chords {
+        presses = begun + [chord]
+        answer = old_table.replay(mode, presses)[begun.size]
+        if answer is :waiting { unfinished.push(presses) }
+        trials.push(Trial { mode, presses, answer })
+      }
+    }
+  }
+
+  trials
+}
