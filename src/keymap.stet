@@ -20,3 +20,8 @@ pub data Mode {
 pub type Action = run(Size) | enter(Size)
 pub data Binding { mode: Size, length: Length, pattern: Pattern, action: Action }
 pub data Keymap { modes: List<Mode>, commands: List<Name>, bindings: List<Binding> }
+
+// Whether `mode` has the bindings of `layer`.
+pub fn Keymap.has_layer(self, mode: Size, layer: Size) -> Bool {
+  layer == mode or @modes[mode].beneath.has(layer)
+}

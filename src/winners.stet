@@ -7,8 +7,7 @@ pub data Move { mode: Size, binding: Size, presses: Presses }
 
 // Whether the mode has this binding, as its own or from a mode beneath it.
 pub fn is_active(map: Keymap, mode: Size, binding: Size) -> Bool {
-  owner = map.bindings[binding].mode
-  owner == mode or map.modes[mode].beneath.has(owner)
+  map.has_layer(mode, map.bindings[binding].mode)
 }
 
 // The old lookup's steps come to one order: the shorter binding, then the higher mode, then the

@@ -1,0 +1,117 @@
+import ./worlds { Trial, keymap_of, random_source, try_everything }
+
+fn bindings_of(route: Route) -> List<Size> { route.moves.map(move => move.binding) }
+
+test "a way back that's hidden doesn't count, and nor does going round in a circle" {
+  found = Survey(keymap_of("""
+    mode a
+    mode b
+    mode c
+    bind a s1 enter b
+    bind b s* enter c
+    bind b s1 enter a
+    bind c s1 enter b
+    """))
+  expect found.modes is [:open(_, _), :trap(_), :trap(_)]
+}
+
+test "a way back may be inherited, and may lead through another mode" {
+  found = Survey(keymap_of("""
+    mode a
+    mode b over a
+    mode c
+    bind a s1 enter b
+    bind a s2 enter c
+    bind c s3 enter a
+    """))
+  expect found.modes[1] is :open(_, way_back) and bindings_of(way_back) == [1, 2]
+}
+
+test "a longer sequence is preferred to one that ends in a trap, and then fewer keys are" {
+  found = Survey(keymap_of("""
+    mode a
+    mode b
+    command x
+    bind a s1 enter b
+    bind b 1 run x
+    bind a s2 1 2 345 run x
+    bind a s2 1 2 3 run x
+    """))
+  expect found.commands is [:usable(route)] and bindings_of(route) == [3]
+}
+
+test "each command that can't be used has its reason" {
+  found = Survey(keymap_of("""
+    mode a
+    mode base
+    mode top over base
+    mode lost
+    command trapped
+    command overridden
+    command far
+    command spare
+    bind a s1 enter top
+    bind base 1 run overridden
+    bind top 1 run trapped
+    bind lost 1 run far
+    """))
+  expect found.commands is [:trapped(_), :hidden, :unreachable, :unbound]
+}
+
+const too_far = 1000
+
+// The fewest chords from each mode to each other, from the old lookup's answers alone.
+fn distances(trials: [Trial], count: Size) -> List<List<Int>> {
+  var chords =
+    List.filled_by(count, a => List.filled_by(count, b => if a == b { 0 } else { too_far }))
+  for trial in trials {
+    :entered(firing) = trial.answer else continue
+    to = firing.target[1..].to_int() else panic("modes are named m0 and so on")
+    chords[trial.mode][to] = min(chords[trial.mode][to], trial.presses.size)
+  }
+
+  for via in 0..count {
+    for a in 0..count {
+      for b in 0..count {
+        chords[a][b] = min(chords[a][b], chords[a][via] + chords[via][b])
+      }
+    }
+  }
+
+  chords
+}
+
+test "the survey agrees with trying everything on the old lookup" (seed: u64) {
+  source = random_source(seed)
+  found = Survey(keymap_of(source))
+  trials = try_everything(source)
+  chords = distances(trials, found.modes.size)
+
+  for mode, reach in found.modes {
+    match reach {
+      :open(way_in, way_back) =>
+        expect (way_in.effort.0, way_back.effort.0) == (chords[0][mode], chords[mode][0])
+      :trap(way_in) => expect (way_in.effort.0, too_far) == (chords[0][mode], chords[mode][0])
+      :unreachable => expect chords[0][mode] == too_far
+    }
+  }
+
+  for command, standing in found.commands {
+    runs = trials.filter(trial => {
+      trial.answer is :ran(firing)
+        and firing.target == "c{command}"
+        and chords[0][trial.mode] < too_far
+    })
+
+    safe = runs.filter(trial => chords[trial.mode][0] < too_far)
+    fewest = (if safe == [] { runs } else { safe })
+      .map(trial => chords[0][trial.mode] + trial.presses.size)
+      .min()
+    match standing {
+      :usable(route) => expect safe != [] and fewest == route.effort.0
+      :trapped(route) => expect safe == [] and fewest == route.effort.0
+      :hidden | :unreachable => expect runs == [] and source.contains("run c{command}")
+      :unbound => expect not source.contains("run c{command}")
+    }
+  }
+}
