@@ -1,0 +1,84 @@
+// Key sequences in words. Only this module words a chord, and only after the old lookup has
+// replayed it.
+import ./chords { Chord, space, unpack }
+import ./keymap { Keymap }
+import ./legacy { Answer, Firing, OldTable }
+import ./speech { mode_name, spoken_name }
+import ./winners { Move }
+
+// Chords that are pressed in a mode, and the old lookup's answer to each.
+pub type Directions { mode: Size, presses: List<Chord>, answers: List<Answer> }
+
+// The old lookup didn't do what this program worked out, so one of them has a bug.
+pub data Disagreement {}
+
+// Replays moves as one sequence, from the mode of the first.
+pub fn Directions.for_moves(map: Keymap, old_table: OldTable, moves: [Move]) -> Directions {
+  require moves.size > 0
+
+  var presses = List<Chord>(), expected = List<Answer>()
+  for move in moves {
+    length = map.bindings[move.binding].length
+    presses += unpack(move.presses, length)
+    expected.grow_by(length - 1, :waiting)
+    expected.push(answer_of(map, move.binding))
+  }
+
+  replayed(old_table, moves[0].mode, presses, expected)
+}
+
+fn answer_of(map: Keymap, binding: Size) -> Answer {
+  match map.bindings[binding].action {
+    :run(command) => :ran(Firing { binding, target: map.commands[command] })
+    :enter(mode) => :entered(Firing { binding, target: map.modes[mode].name })
+  }
+}
+
+fn replayed(old_table: OldTable, mode: Size, presses: [Chord], expected: [Answer]) -> Directions {
+  answers = old_table.replay(mode, presses)
+  if answers != expected { fail Disagreement {} }
+  Directions { mode, presses, answers }
+}
+
+// For a listener who knows which mode to start in.
+pub fn Directions.instruction(self) -> Text { "To {@goal()}, press {@keys()}." }
+
+pub fn Directions.example(self, map: Keymap) -> Text {
+  "In {mode_name(map, @mode)}, pressing {@keys()} will {@goal()}."
+}
+
+fn Directions.goal(self) -> Text { spoken_answer(@answers[@answers.size - 1]) }
+
+fn Directions.keys(self) -> Text {
+  var words = ""
+  for at, chord in @presses {
+    words += spoken_chord(chord)
+    if at == @presses.size - 1 { break }
+    if @answers[at] is not :waiting { words += " to {spoken_answer(@answers[at])}" }
+    words += ", then "
+  }
+
+  words
+}
+
+fn spoken_answer(answer: Answer) -> Text {
+  match answer {
+    :ran(firing) => "run {spoken_name(firing.target)}"
+    :entered(firing) => "enter {spoken_name(firing.target)} mode"
+    :waiting => "start a sequence"
+    :typed | :ignored => panic("only keys that a binding takes are listed")
+  }
+}
+
+// Dots have spaces between them, or a screen reader would say "one hundred twenty-three".
+fn spoken_chord(chord: Chord) -> Text {
+  var dots = List<Text>()
+  for dot in 1..=8 {
+    if ((chord >> (dot - 1)) & 1) == 1 { dots.push("{dot}") }
+  }
+
+  if dots.is_empty() { return "space" }
+
+  words = (if dots.size == 1 { "dot " } else { "dots " }) + dots.join(" ")
+  if (chord & space) == 0 { words } else { "space with {words}" }
+}

@@ -1,0 +1,40 @@
+import ./legacy { Legacy }
+import ./worlds { keymap_of }
+
+expect spoken_chord(0x100) == "space"
+expect spoken_chord(0x080) == "dot 8"
+expect spoken_chord(0x101) == "space with dot 1"
+expect spoken_chord(0x1ff) == "space with dots 1 2 3 4 5 6 7 8"
+
+const source = """
+  mode a
+  mode tool-box over a
+  command say-time
+  command quit
+  bind a s1 enter tool-box
+  bind a 12 3 run say-time
+  """
+
+const route = [
+  Move { mode: 0, binding: 0, presses: 0x101 },
+  Move { mode: 1, binding: 1, presses: 3 | (4 << 9) },
+]
+
+test "a route is spoken with the modes on its way" {
+  found = Directions.for_moves(keymap_of(source), OldTable.load(Legacy.pack(source)), route)
+  expect found.instruction()
+    == "To run say time, press space with dot 1 to enter tool box mode, then dots 1 2, then dot 3."
+}
+
+test "a route is refused if the old lookup does anything else" {
+  (before, after) = each(
+    ("run say-time", "run quit"),
+    ("enter tool-box", "run quit"),
+    ("enter tool-box", "enter a"),
+    ("12 3", "12"),
+    ("12 3", "12 4"),
+    ("12 3", "12 3 4"),
+  )
+  other = OldTable.load(Legacy.pack(source.replace(before, after)))
+  expect Directions.for_moves(keymap_of(source), other, route) fails Disagreement {}
+}
