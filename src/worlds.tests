@@ -75,3 +75,23 @@ pub fn try_everything(source: Str) -> List<Trial> {
 
   trials
 }
+
+// Presses the chords that a listener would hear in `keys`, and expects the old lookup to enter just
+// the modes that they mention, and to reach `goal` on the last chord.
+pub fn follow(old_table: OldTable, mode: Size, keys: Str, goal: Str) {
+  var presses = List<Chord>(), promised = List<Text>()
+  for step in "{keys} to {goal}".split_text(", then ") {
+    (chord, effect) = step.cut_text(" to ")
+    var down: u64 = if chord.starts_with("space") { 256 } else { 0 }
+    for dot in chord.words().filter_map(word => word.to_int()) { down += u64(2).pow(dot - 1) }
+    presses.push(down)
+    promised.push(effect else "start a sequence")
+  }
+
+  expect promised == old_table.replay(mode, presses).map(answer => match answer {
+    :ran(firing) => "run {firing.target}"
+    :entered(firing) => "enter {firing.target} mode"
+    :waiting => "start a sequence"
+    :typed | :ignored => "{answer}"
+  })
+}

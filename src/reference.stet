@@ -1,0 +1,72 @@
+// The spoken reference: how to run each command, and how to enter and leave each mode.
+import ./directions { Directions }
+import ./keymap { Keymap, start }
+import ./legacy { OldTable }
+import ./routes { Route }
+import ./speech { Line, command_name, mode_name, spoken_list }
+import ./survey { Access, Standing, Survey }
+
+pub fn reference(map: Keymap, old_table: OldTable) -> List<Line> {
+  found = Survey(map)
+  home = mode_name(map, start)
+  var lines: List<Line> = [
+    "The keyboard starts in {home}. Each sequence starts there too, unless it is a way back.",
+  ]
+  lines.push("The file has {map.commands.size.with_noun("command", "commands")}.")
+  for command, standing in found.commands {
+    lines.push(command_line(map, old_table, command, standing))
+  }
+
+  lines.push("The file has {map.modes.size.with_noun("mode", "modes")}.")
+  for mode, reach in found.modes { lines.push(mode_line(map, old_table, mode, reach)) }
+  lines
+}
+
+pub fn instruction(map: Keymap, old_table: OldTable, route: Route) -> Text {
+  Directions.for_moves(map, old_table, route.moves).instruction()
+}
+
+pub fn command_line(map: Keymap, old_table: OldTable, command: Size, standing: Standing) -> Line {
+  subject = "The command {command_name(map, command)}"
+  match standing {
+    :usable(route) => instruction(map, old_table, route)
+    :trapped(route) => {
+      "{subject} is trapped in {mode_name(map, route.end)}, which has no way back. "
+        + instruction(map, old_table, route)
+    }
+    :hidden => "{subject} is hidden. Other bindings take all of its keys."
+    :unreachable => "{subject} is unreachable. It is only bound in {owners(map, command)}, which you cannot enter."
+    :unbound => "{subject} is unreachable. It has no binding."
+  }
+}
+
+fn owners(map: Keymap, command: Size) -> Text {
+  var names = List<Text>()
+  for binding in map.bindings {
+    if binding.action == :run(command) { names.push_unique(mode_name(map, binding.mode)) }
+  }
+
+  spoken_list(names)
+}
+
+// A warning comes before the keys, since a listener may press them as they're spoken.
+fn mode_line(map: Keymap, old_table: OldTable, mode: Size, reach: Access) -> Line {
+  layering = if map.modes[mode].beneath.first() is some(lower) {
+    " lies over {mode_name(map, lower)}, and"
+  } else {
+    ""
+  }
+
+  typing = if map.modes[mode].is_silent { "does not type" } else { "types" }
+  ways = match reach {
+    :open(_, _) if mode == start => "You start there."
+    :open(way_in, way_back) => {
+      "{instruction(map, old_table, way_in)} It has a way back. "
+        + instruction(map, old_table, way_back)
+    }
+    :trap(way_in) => "It has no way back. {instruction(map, old_table, way_in)}"
+    :unreachable => "You cannot enter it."
+  }
+
+  "The {mode_name(map, mode)}{layering} {typing} text. {ways}"
+}
