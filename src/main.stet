@@ -1,4 +1,5 @@
 // chordbook reference FILE
+// chordbook pack SOURCE --out FILE
 //
 // Explains a packed file of braille keyboard bindings in text that can be spoken.
 import cli
@@ -6,12 +7,13 @@ import io
 import system
 import ./directions
 import ./keymap
-import ./legacy { OldTable }
+import ./legacy { Legacy, OldTable }
 import ./reader
 import ./reference
 import ./speech { Line }
 
-type Command = reference(file: cli.File)
+type Command = reference(file: cli.File) | pack(source: cli.File, PackOptions)
+data PackOptions { out: cli.File }
 
 Command is cli.Cli
 
@@ -19,6 +21,7 @@ Command is cli.Cli
 const help: List<Line> = [
   "Chordbook explains a packed file of braille keyboard bindings.",
   "For the keys of every command and mode, run chordbook reference, followed by the file.",
+  "To make a packed file, run chordbook pack, the source, dash dash out, and the new file.",
 ]
 
 type Failure = bad_input(Text) | lost_output(Text) | disagreement
@@ -39,6 +42,20 @@ fn load(file: cli.File) -> (keymap.Keymap, OldTable) {
   (map, old_table)
 }
 
+fn pack(source: Path, out: Path) {
+  text = io.read(source) catch e { fail Failure.bad_input("{e}") }
+  is_source = io.is_same_file(source, out) catch e { fail Failure.bad_input("{e}") }
+  if is_source {
+    fail Failure.bad_input("the packed file would replace its source")
+  }
+
+  packed = Legacy.pack(text) catch e {
+    fail Failure.bad_input("on line {e.line_number}, {e.message}")
+  }
+
+  io.save(out, packed) catch e { fail Failure.lost_output("{e}") }
+}
+
 fn run() -> u8 {
   command = cli.read<Command>("chordbook", prints_help: false) catch e {
     if e.reason is not :help { fail Failure.bad_input("{e}. For help, run chordbook help") }
@@ -54,6 +71,10 @@ fn carry_out(command: Command) -> u8 {
     :reference(file) => {
       (map, old_table) = load(file)
       speak(reference.reference(map, old_table))
+      0
+    }
+    :pack(source, options) => {
+      pack(source.path(), options.out.path())
       0
     }
   }

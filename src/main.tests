@@ -1,5 +1,5 @@
 // These tests run the real main, and the real C code, on a simulated machine.
-import server/scenarios { CommandResult, run_command, write_file }
+import server/scenarios { CommandResult, read_file_bytes, run_command, write_file }
 import ./legacy { Legacy }
 
 const desk: [u8] = embed "../examples/desk.txt"
@@ -7,7 +7,8 @@ const desk_reference: Str = embed "../examples/desk.reference"
 
 fn with_desk(scene: fn()) {
   scenarios.run(main, autostart: false, () => {
-    write_file("desk.bkb", Legacy.pack(desk))
+    write_file("desk.txt", desk)
+    expect run_command("pack desk.txt --out desk.bkb") == CommandResult {}
     scene()
   })
 }
@@ -31,5 +32,19 @@ test "a wrong file or command line gets one line, and the help is speakable" wit
     for arguments in ["help", "--help", "reference --help"] {
       expect run_command(arguments) == CommandResult { stdout: help.join("\n") + "\n" }
     }
+  })
+}
+
+test "a pack that's refused changes no file" with scenarios {
+  with_desk(() => {
+    write_file("bad.txt", "mode a\nbind a 1 run x\n")
+    expect run_command("pack bad.txt --out desk.bkb")
+      == refusal("on line 2, that command has not been declared")
+    expect run_command("pack desk.txt --out desk.txt")
+      == refusal("the packed file would replace its source")
+    expect run_command("pack desk.bkb --out desk.txt")
+      == refusal("on line 1, a line starts with mode, command or bind")
+    expect read_file_bytes("desk.txt") == desk
+    expect read_file_bytes("desk.bkb") == Legacy.pack(desk)
   })
 }

@@ -1,0 +1,8 @@
+#!/bin/sh
+# Runs the built program, $PROGRAM, on the example.
+set -eu
+examples=$(dirname "$0")/../examples
+
+"$PROGRAM" pack "$examples/desk.txt" --out desk.bkb
+"$PROGRAM" reference desk.bkb > out
+diff "$examples/desk.reference" out
