@@ -1,10 +1,12 @@
 // chordbook reference FILE
+// chordbook conflicts FILE
 // chordbook pack SOURCE --out FILE
 //
 // Explains a packed file of braille keyboard bindings in text that can be spoken.
 import cli
 import io
 import system
+import ./conflicts
 import ./directions
 import ./keymap
 import ./legacy { Legacy, OldTable }
@@ -12,7 +14,11 @@ import ./reader
 import ./reference
 import ./speech { Line }
 
-type Command = reference(file: cli.File) | pack(source: cli.File, PackOptions)
+type Command =
+  | reference(file: cli.File)
+  | conflicts(file: cli.File)
+  | pack(source: cli.File, PackOptions)
+
 data PackOptions { out: cli.File }
 
 Command is cli.Cli
@@ -21,6 +27,7 @@ Command is cli.Cli
 const help: List<Line> = [
   "Chordbook explains a packed file of braille keyboard bindings.",
   "For the keys of every command and mode, run chordbook reference, followed by the file.",
+  "For what is wrong with the bindings, run chordbook conflicts, followed by the file.",
   "To make a packed file, run chordbook pack, the source, dash dash out, and the new file.",
 ]
 
@@ -72,6 +79,12 @@ fn carry_out(command: Command) -> u8 {
       (map, old_table) = load(file)
       speak(reference.reference(map, old_table))
       0
+    }
+    :conflicts(file) => {
+      (map, old_table) = load(file)
+      report = conflicts.Report(map, old_table)
+      speak(report.lines())
+      if report.conflicts.is_empty() { 0 } else { 1 }
     }
     :pack(source, options) => {
       pack(source.path(), options.out.path())

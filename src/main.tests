@@ -48,3 +48,12 @@ test "a pack that's refused changes no file" with scenarios {
     expect read_file_bytes("desk.bkb") == Legacy.pack(desk)
   })
 }
+
+test "conflicts exits with 1 only if there are any" with scenarios {
+  with_desk(() => {
+    write_file("clean.bkb", Legacy.pack("mode a"))
+    expect run_command("conflicts clean.bkb")
+      == CommandResult { stdout: "The file has 0 conflicts.\n" }
+    expect run_command("conflicts desk.bkb").exit_code == 1
+  })
+}
