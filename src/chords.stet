@@ -69,3 +69,8 @@ const empty_chords = [
 pub fn unpack(presses: Presses, length: Length) -> List<Chord> {
   List.filled_by(length, step => Chord((presses >> (step * key_count)) & all_keys))
 }
+
+// Whether a sequence that matches this pattern can begin with the chord.
+pub fn Pattern.begins_with(self, chord: Chord) -> Bool {
+  Pattern { down: @down & all_keys, up: @up & all_keys }.matches(chord)
+}

@@ -1,9 +1,12 @@
 // The spoken list of conflicts, with the most serious first.
+import ./directions { Directions }
 import ./keymap { Keymap, start }
 import ./legacy { OldTable }
 import ./reference { command_line, instruction }
-import ./speech { Line, mode_name }
+import ./speech { Line, binding_name, mode_name, spoken_list }
 import ./survey { Survey, is_in_use }
+import ./typing { Takeover, takeover }
+import ./winners { winner }
 
 pub data Report { conflicts: List<Line> }
 
@@ -16,6 +19,12 @@ pub fn Report.new(map: Keymap, old_table: OldTable) -> Report {
       "The {mode_name(map, mode)} has no way back to {mode_name(map, start)}. "
         + instruction(map, old_table, way_in)
     )
+  }
+
+  for binding in 0..map.bindings.size {
+    if takeover(map, binding) is some(taking) {
+      conflicts.push(takeover_line(map, old_table, taking))
+    }
   }
 
   for command, standing in found.commands {
@@ -37,4 +46,22 @@ pub fn Report.lines(self) -> List<Line> {
   var lines: List<Line> = ["The file has {@conflicts.size.with_noun("conflict", "conflicts")}."]
   for at, line in @conflicts { lines.push("Conflict {at + 1}. {line}") }
   lines
+}
+
+fn takeover_line(map: Keymap, old_table: OldTable, taking: Takeover) -> Line {
+  modes = spoken_list(taking.modes.map(mode => mode_name(map, mode)))
+  var line = "{binding_name(map, taking.binding)} takes over ordinary typing. "
+    + "It takes {taking.taken.size.with_noun("chord", "chords")} in {modes}. "
+
+  mode = taking.modes[0]
+  chord = taking.taken[0]
+  if winner(map, mode, chord, 1) is some(move) {
+    if move.binding != taking.binding {
+      line += "Binding {move.binding + 1} takes the following chord too. "
+    }
+
+    line + Directions.for_moves(map, old_table, [move]).example(map)
+  } else {
+    line + Directions.for_first_chord(old_table, mode, chord).example(map)
+  }
 }

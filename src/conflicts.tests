@@ -33,3 +33,34 @@ test "a mode that only lies beneath others is no conflict" {
     """)
   expect report.lines() == ["The file has 0 conflicts."]
 }
+
+fn takeovers_of(source: Str) -> List<Text> {
+  report_of(source).conflicts
+    .filter_map(line => line.cut_text("takes over ordinary typing. ").1.map(rest => "{rest}"))
+}
+
+test "typing is taken over by a chord, a wildcard or the start of a sequence" {
+  (keys, expected) = each(
+    ("7", "It takes 1 chord in a mode. In a mode, pressing dot 7 will run x."),
+    ("s1?", "It takes 1 chord in a mode. In a mode, pressing space will run x."),
+    ("s?12", "It takes 1 chord in a mode. In a mode, pressing dots 1 2 will run x."),
+    ("*", "It takes 256 chords in a mode. In a mode, pressing dot 1 will run x."),
+    ("8 *", "It takes 1 chord in a mode. In a mode, pressing dot 8 will start a sequence."),
+  )
+  expect takeovers_of("mode a\ncommand x\nbind a {keys} run x") == [expected]
+}
+
+test "dots are free after the first chord, and in a silent mode until one that types inherits it" {
+  source = "mode a\nmode b silent\ncommand x\nbind a s1 2 run x\nbind b 1 run x\n"
+  expect takeovers_of(source) == []
+  expect takeovers_of(source + "mode c over b\nmode d over c")
+    == ["It takes 1 chord in c mode and d mode. In c mode, pressing dot 1 will run x."]
+}
+
+test "two bindings that take the same chord are both reported" {
+  expect takeovers_of("mode a\ncommand x\nbind a 1 2 run x\nbind a 1 run x") == [
+    "It takes 1 chord in a mode. Binding 2 takes the following chord too. "
+      + "In a mode, pressing dot 1 will run x.",
+    "It takes 1 chord in a mode. In a mode, pressing dot 1 will run x.",
+  ]
+}

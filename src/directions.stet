@@ -27,6 +27,11 @@ pub fn Directions.for_moves(map: Keymap, old_table: OldTable, moves: [Move]) -> 
   replayed(old_table, moves[0].mode, presses, expected)
 }
 
+// Replays a chord that begins a sequence, and fires nothing.
+pub fn Directions.for_first_chord(old_table: OldTable, mode: Size, chord: Chord) -> Directions {
+  replayed(old_table, mode, [chord], [:waiting])
+}
+
 fn answer_of(map: Keymap, binding: Size) -> Answer {
   match map.bindings[binding].action {
     :run(command) => :ran(Firing { binding, target: map.commands[command] })

@@ -15,6 +15,17 @@ pub fn spoken_name(name: Str) -> Text { name.replace("-", " ") }
 pub fn mode_name(map: Keymap, mode: Size) -> Text { "{spoken_name(map.modes[mode].name)} mode" }
 pub fn command_name(map: Keymap, command: Size) -> Text { spoken_name(map.commands[command]) }
 
+// Names a binding as the subject of a sentence. People count bindings from 1.
+pub fn binding_name(map: Keymap, index: Size) -> Text {
+  binding = map.bindings[index]
+  purpose = match binding.action {
+    :run(command) => command_name(map, command)
+    :enter(mode) => "entering {mode_name(map, mode)}"
+  }
+
+  "Binding {index + 1}, in {mode_name(map, binding.mode)}, for {purpose},"
+}
+
 pub fn spoken_list(items: [Text]) -> Text {
   require items.size > 0
 

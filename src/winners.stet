@@ -1,5 +1,5 @@
 // Which binding wins when keys match several.
-import ./chords { Pattern, Presses }
+import ./chords { Length, Pattern, Presses }
 import ./keymap { Keymap }
 
 // Keys that fire a binding, when they're pressed in a mode.
@@ -58,4 +58,21 @@ pub fn find_moves(map: Keymap) -> List<Move> {
   }
 
   moves
+}
+
+// Returns the move that fires within the first `length` chords, if any does.
+pub fn winner(map: Keymap, mode: Size, presses: Presses, length: Length) -> Move? {
+  var best: Size? = none
+  for at, binding in map.bindings {
+    if binding.length > length
+        or not binding.pattern.matches(presses)
+        or not is_active(map, mode, at) {
+      continue
+    }
+
+    if best is some(rival) and outranks(map, rival, at) { continue }
+    best = at
+  }
+
+  Move { mode, binding: try best, presses }
 }
