@@ -2,13 +2,15 @@
 import ./directions { Directions }
 import ./keymap { Keymap, start }
 import ./legacy { OldTable }
+import ./losses { Loss, find_losses }
 import ./reference { command_line, instruction }
 import ./speech { Line, binding_name, mode_name, spoken_list }
 import ./survey { Survey, is_in_use }
 import ./typing { Takeover, takeover }
 import ./winners { winner }
 
-pub data Report { conflicts: List<Line> }
+// An overlap leaves a binding some keys, and is often meant, so it isn't counted as a conflict.
+pub data Report { conflicts: List<Line>, overlaps: List<Line> }
 
 pub fn Report.new(map: Keymap, old_table: OldTable) -> Report {
   found = Survey(map)
@@ -39,12 +41,24 @@ pub fn Report.new(map: Keymap, old_table: OldTable) -> Report {
     }
   }
 
-  Report { conflicts }
+  var overlaps = List<Line>()
+  for loss in find_losses(map, found.moves) {
+    line = loss_line(map, old_table, loss)
+    if loss.extent is :hidden { conflicts.push(line) } else { overlaps.push(line) }
+  }
+
+  Report { conflicts, overlaps }
 }
 
 pub fn Report.lines(self) -> List<Line> {
   var lines: List<Line> = ["The file has {@conflicts.size.with_noun("conflict", "conflicts")}."]
   for at, line in @conflicts { lines.push("Conflict {at + 1}. {line}") }
+  if @overlaps.is_empty() { return lines }
+
+  lines.push(
+    "The file has {@overlaps.size.with_noun("overlap", "overlaps")}, which you may have meant."
+  )
+  for at, line in @overlaps { lines.push("Overlap {at + 1}. {line}") }
   lines
 }
 
@@ -64,4 +78,24 @@ fn takeover_line(map: Keymap, old_table: OldTable, taking: Takeover) -> Line {
   } else {
     line + Directions.for_first_chord(old_table, mode, chord).example(map)
   }
+}
+
+fn loss_line(map: Keymap, old_table: OldTable, loss: Loss) -> Line {
+  mode = mode_name(map, loss.instead.mode)
+  fate = match loss.extent {
+    :hidden => "is hidden, and never fires"
+    :overridden => "is overridden in {mode}"
+    :partial => "loses some of its keys in {mode}"
+  }
+
+  "{binding_name(map, loss.binding)} {fate}. "
+    + "Binding {loss.instead.binding + 1} wins because {why_it_wins(map, loss)}. "
+    + Directions.for_moves(map, old_table, [loss.instead]).example(map)
+}
+
+fn why_it_wins(map: Keymap, loss: Loss) -> Text {
+  loser = map.bindings[loss.binding]
+  rival = map.bindings[loss.instead.binding]
+  if rival.length < loser.length { return "it is shorter" }
+  if rival.mode != loser.mode { "its mode lies above" } else { "it comes first" }
 }

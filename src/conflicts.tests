@@ -1,5 +1,5 @@
 import ./legacy { Legacy }
-import ./worlds { keymap_of }
+import ./worlds { follow, keymap_of, random_source }
 
 fn report_of(source: Str) -> Report {
   Report(keymap_of(source), OldTable.load(Legacy.pack(source)))
@@ -63,4 +63,30 @@ test "two bindings that take the same chord are both reported" {
       + "In a mode, pressing dot 1 will run x.",
     "It takes 1 chord in a mode. In a mode, pressing dot 1 will run x.",
   ]
+}
+
+test "a sequence is hidden by a shorter binding from the mode beneath" {
+  report = report_of("mode a\nmode b over a\nbind a s1 enter b\nbind b s1 2 enter a")
+  expect report.conflicts == [
+    "The b mode has no way back to a mode. To enter b mode, press space with dot 1.",
+    "Binding 2, in b mode, for entering a mode, is hidden, and never fires. Binding 1 wins "
+      + "because it is shorter. In b mode, pressing space with dot 1 will enter b mode.",
+  ]
+}
+
+test "a listener who tries each example gets what's promised" (seed: u64) {
+  source = random_source(seed)
+  old_table = OldTable.load(Legacy.pack(source))
+  for line in report_of(source).lines() {
+    for sentence in line.trim_suffix(".").split_text(". ") {
+      if sentence.cut_text(", press ") is (goal, some(keys)) {
+        follow(old_table, 0, keys, goal.trim_prefix("To "))
+      } else if sentence.cut_text(", pressing ") is (place, some(rest)) {
+        (keys, some(goal)) = rest.cut_text(" will ") else panic("an example has an outcome")
+        follow(old_table, Int(place["In m".size] - '0'), keys, goal)
+      } else {
+        expect not sentence.contains("dot") and not sentence.contains("space")
+      }
+    }
+  }
 }

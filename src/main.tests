@@ -4,6 +4,7 @@ import ./legacy { Legacy }
 
 const desk: [u8] = embed "../examples/desk.txt"
 const desk_reference: Str = embed "../examples/desk.reference"
+const desk_conflicts: Str = embed "../examples/desk.conflicts"
 
 fn with_desk(scene: fn()) {
   scenarios.run(main, autostart: false, () => {
@@ -54,6 +55,7 @@ test "conflicts exits with 1 only if there are any" with scenarios {
     write_file("clean.bkb", Legacy.pack("mode a"))
     expect run_command("conflicts clean.bkb")
       == CommandResult { stdout: "The file has 0 conflicts.\n" }
-    expect run_command("conflicts desk.bkb").exit_code == 1
+    expect run_command("conflicts desk.bkb")
+      == CommandResult { exit_code: 1, stdout: desk_conflicts }
   })
 }
