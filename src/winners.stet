@@ -20,16 +20,16 @@ pub fn outranks(map: Keymap, rival: Size, binding: Size) -> Bool {
   rival < binding
 }
 
+fn is_rival(map: Keymap, mode: Size, rival: Size, binding: Size) -> Bool {
+  outranks(map, rival, binding) and is_active(map, mode, rival)
+}
+
 // The bindings that may take keys from this one in the mode.
 pub fn rivals(map: Keymap, mode: Size, binding: Size) -> List<Size> {
   pattern = map.bindings[binding].pattern
   var found = List<Size>()
   for rival, other in map.bindings {
-    if pattern.overlaps(other.pattern)
-        and outranks(map, rival, binding)
-        and is_active(map, mode, rival) {
-      found.push(rival)
-    }
+    if pattern.overlaps(other.pattern) and is_rival(map, mode, rival, binding) { found.push(rival) }
   }
 
   found
@@ -48,15 +48,37 @@ fn find_move(map: Keymap, mode: Size, binding: Size) -> Move? {
   Move { mode, binding, presses }
 }
 
-// Returns a move for each binding in each mode where it can fire.
-pub fn find_moves(map: Keymap) -> List<Move> {
-  var moves = List<Move>()
-  for mode in 0..map.modes.size {
-    for binding in 0..map.bindings.size {
-      if find_move(map, mode, binding) is some(move) { moves.push(move) }
+// Like `find_move`, given its answer for the mode beneath. A higher mode only adds rivals, so it
+// seldom needs a new search.
+fn inherit_move(map: Keymap, mode: Size, binding: Size, lower: Move?) -> Move? {
+  presses = (try lower).presses
+  for rival, other in map.bindings {
+    if other.pattern.matches(presses) and is_rival(map, mode, rival, binding) {
+      return find_move(map, mode, binding)
     }
   }
 
+  Move { mode, binding, presses }
+}
+
+// Returns the binding's move in each mode.
+fn moves_of(map: Keymap, binding: Size) -> List<Move?> {
+  var moves = List<Move?>()
+  for at, mode in map.modes {
+    if mode.beneath.first() is some(lower) and is_active(map, lower, binding) {
+      moves.push(inherit_move(map, at, binding, moves[lower]))
+    } else {
+      moves.push(find_move(map, at, binding))
+    }
+  }
+
+  moves
+}
+
+// Returns a move for each binding in each mode where it can fire.
+pub fn find_moves(map: Keymap) -> List<Move> {
+  var moves = List<Move>()
+  for binding in 0..map.bindings.size { moves += moves_of(map, binding).filter_map(move => move) }
   moves
 }
 
