@@ -34,12 +34,21 @@ pub fn Pattern.intersection(self, other: Pattern) -> Pattern {
 // The keys that are wildcards here, but matter to `other`.
 fn Pattern.undecided(self, other: Pattern) -> Presses { (other.down | other.up) & ~(@down | @up) }
 
+pub spec fn Pattern.is_outside(self, avoided: [Pattern], presses: Presses) -> Bool {
+  @matches(presses) and every other in avoided { not other.matches(presses) }
+}
+
 // Finds a sequence that matches this pattern and none of `avoided`, with no needless key down.
 //
 // Several patterns may cover this one between them, and four chords are too many to try in turn. So
 // this settles one key at a time, as a SAT solver does, taking it from the pattern that's closest
 // to covering what's left.
 pub fn Pattern.find_outside(self, avoided: [Pattern]) -> Presses? {
+  claim if result is some(found) { @is_outside(avoided, found) }
+  claim if result is none {
+    every presses: Presses { not @is_outside(avoided, presses) }
+  }
+
   near = avoided.filter(other => @overlaps(other))
   if not near.any(other => other.matches(@down)) { return @down }
 
@@ -50,12 +59,36 @@ pub fn Pattern.find_outside(self, avoided: [Pattern]) -> Presses? {
   key = u64(1) << (63 - open.leading_zeros())
   released = Pattern { down: @down, up: @up | key }
   pressed = Pattern { down: @down | key, up: @up }
+  prove every presses: Presses {
+    if @matches(presses) { released.matches(presses) or pressed.matches(presses) }
+  }
+
+  prove every presses: Presses {
+    if @is_outside(avoided, presses) {
+      released.is_outside(near, presses) or pressed.is_outside(near, presses)
+    }
+  }
+
   released.find_outside(near) else pressed.find_outside(near)
 }
 
-// Like `find_outside`, but each of the first `length` chords has a key down, since nobody can press
-// an empty one.
+// Nobody can press a chord that has no keys.
+pub spec fn is_pressable(presses: Presses, length: Length) -> Bool {
+  (presses & all_keys) != 0
+    and (length < 2 or ((presses >> 9) & all_keys) != 0)
+    and (length < 3 or ((presses >> 18) & all_keys) != 0)
+    and (length < 4 or ((presses >> 27) & all_keys) != 0)
+}
+
+// Like `find_outside`, but each of the first `length` chords has a key down.
 pub fn Pattern.find_presses(self, length: Length, avoided: [Pattern]) -> Presses? {
+  claim if result is some(found) { @is_outside(avoided, found) and is_pressable(found, length) }
+  claim if result is none {
+    every presses: Presses {
+      not (@is_outside(avoided, presses) and is_pressable(presses, length))
+    }
+  }
+
   @find_outside(empty_chords[..length] + avoided)
 }
 

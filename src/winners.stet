@@ -1,9 +1,51 @@
 // Which binding wins when keys match several.
-import ./chords { Length, Pattern, Presses }
+import ./chords { Length, Pattern, Presses, is_pressable }
 import ./keymap { Keymap }
 
 // Keys that fire a binding, when they're pressed in a mode.
 pub data Move { mode: Size, binding: Size, presses: Presses }
+
+// FORMAT.md's lookup, for claims. It's worded apart from the code below, which it checks.
+pub spec fn fires(map: Keymap, mode: Size, binding: Size, presses: Presses) -> Bool {
+  mode < map.modes.size
+    and binding < map.bindings.size
+    and is_pressable(presses, map.bindings[binding].length)
+    and applies(map, mode, binding, presses)
+    and every other in 0..map.bindings.size {
+      if other != binding and applies(map, mode, other, presses) { beats(map, binding, other) }
+    }
+}
+
+spec fn applies(map: Keymap, mode: Size, binding: Size, presses: Presses) -> Bool {
+  own = map.bindings[binding]
+  own.pattern.matches(presses) and (own.mode == mode or map.modes[mode].beneath.has(own.mode))
+}
+
+spec fn beats(map: Keymap, binding: Size, other: Size) -> Bool {
+  a = map.bindings[binding]
+  b = map.bindings[other]
+  a.length < b.length
+    or (a.length == b.length and (a.mode > b.mode or (a.mode == b.mode and binding < other)))
+}
+
+// Every move fires, and every binding that can fire in a mode has a move there.
+pub spec fn are_all_moves(map: Keymap, moves: [Move]) -> Bool {
+  (every move in moves { fires(map, move.mode, move.binding, move.presses) })
+    and every mode: Size, binding: Size, presses: Presses {
+      if fires(map, mode, binding, presses) {
+        any move in moves { move.mode == mode and move.binding == binding }
+      }
+    }
+}
+
+// `found` fires the binding in the mode, or else it's none and no keys do.
+spec fn is_answer(map: Keymap, mode: Size, binding: Size, found: Move?) -> Bool {
+  if found is some(move) {
+    move.mode == mode and move.binding == binding and fires(map, mode, binding, move.presses)
+  } else {
+    every presses: Presses { not fires(map, mode, binding, presses) }
+  }
+}
 
 // Whether the mode has this binding, as its own or from a mode beneath it.
 pub fn is_active(map: Keymap, mode: Size, binding: Size) -> Bool {
@@ -26,6 +68,18 @@ fn is_rival(map: Keymap, mode: Size, rival: Size, binding: Size) -> Bool {
 
 // The bindings that may take keys from this one in the mode.
 pub fn rivals(map: Keymap, mode: Size, binding: Size) -> List<Size> {
+  require mode < map.modes.size and binding < map.bindings.size
+  claim every rival in result {
+    rival < map.bindings.size and is_rival(map, mode, rival, binding)
+  }
+
+  claim every rival, other in map.bindings {
+    if map.bindings[binding].pattern.overlaps(other.pattern)
+        and is_rival(map, mode, rival, binding) {
+      result.has(rival)
+    }
+  }
+
   pattern = map.bindings[binding].pattern
   var found = List<Size>()
   for rival, other in map.bindings {
@@ -39,8 +93,10 @@ pub fn patterns(map: Keymap, bindings: [Size]) -> List<Pattern> {
   bindings.map(binding => map.bindings[binding].pattern)
 }
 
-// Returns none if no keys fire the binding in this mode.
 fn find_move(map: Keymap, mode: Size, binding: Size) -> Move? {
+  require mode < map.modes.size and binding < map.bindings.size
+  claim is_answer(map, mode, binding, result)
+
   if not is_active(map, mode, binding) { return none }
 
   own = map.bindings[binding]
@@ -51,6 +107,12 @@ fn find_move(map: Keymap, mode: Size, binding: Size) -> Move? {
 // Like `find_move`, given its answer for the mode beneath. A higher mode only adds rivals, so it
 // seldom needs a new search.
 fn inherit_move(map: Keymap, mode: Size, binding: Size, lower: Move?) -> Move? {
+  require mode < map.modes.size and binding < map.bindings.size
+  proved require map.modes[mode].beneath.first() is some(beneath)
+    and is_active(map, beneath, binding)
+    and is_answer(map, beneath, binding, lower)
+  claim is_answer(map, mode, binding, result)
+
   presses = (try lower).presses
   for rival, other in map.bindings {
     if other.pattern.matches(presses) and is_rival(map, mode, rival, binding) {
@@ -63,8 +125,15 @@ fn inherit_move(map: Keymap, mode: Size, binding: Size, lower: Move?) -> Move? {
 
 // Returns the binding's move in each mode.
 fn moves_of(map: Keymap, binding: Size) -> List<Move?> {
+  require binding < map.bindings.size
+  claim result.size == map.modes.size
+  claim every mode, found in result { is_answer(map, mode, binding, found) }
+
   var moves = List<Move?>()
   for at, mode in map.modes {
+    invariant moves.size == at
+      and every done, found in moves { is_answer(map, done, binding, found) }
+
     if mode.beneath.first() is some(lower) and is_active(map, lower, binding) {
       moves.push(inherit_move(map, at, binding, moves[lower]))
     } else {
@@ -75,10 +144,21 @@ fn moves_of(map: Keymap, binding: Size) -> List<Move?> {
   moves
 }
 
-// Returns a move for each binding in each mode where it can fire.
 pub fn find_moves(map: Keymap) -> List<Move> {
+  claim are_all_moves(map, result)
+
   var moves = List<Move>()
-  for binding in 0..map.bindings.size { moves += moves_of(map, binding).filter_map(move => move) }
+  for binding in 0..map.bindings.size {
+    invariant every move in moves { fires(map, move.mode, move.binding, move.presses) }
+    invariant every mode: Size, done: Size, presses: Presses {
+      if done < binding and fires(map, mode, done, presses) {
+        any move in moves { move.mode == mode and move.binding == done }
+      }
+    }
+
+    moves += moves_of(map, binding).filter_map(move => move)
+  }
+
   moves
 }
 
