@@ -21,11 +21,15 @@ pub type Action = run(Size) | enter(Size)
 pub data Binding { mode: Size, length: Length, pattern: Pattern, action: Action }
 
 pub data Keymap { modes: List<Mode>, commands: List<Name>, bindings: List<Binding> }
-  where modes.size > 0 and every at, mode in modes {
-    if mode.beneath.first() is some(lower) {
-      lower < at and mode.beneath == [lower] + modes[lower].beneath
+  where modes.size > 0
+    and (every binding in bindings {
+      if binding.action is :enter(mode) { mode < modes.size }
+    })
+    and every at, mode in modes {
+      if mode.beneath.first() is some(lower) {
+        lower < at and mode.beneath == [lower] + modes[lower].beneath
+      }
     }
-  }
 
 // Whether `mode` has the bindings of `layer`.
 pub fn Keymap.has_layer(self, mode: Size, layer: Size) -> Bool {

@@ -1,7 +1,8 @@
 // Whether each mode and command can be reached from the start, and whether there's a way back.
+import ./chords { Presses }
 import ./keymap { Keymap, start }
-import ./routes { Route, easiest, routes_from }
-import ./winners { Move, find_moves }
+import ./routes { Route, can_reach, easiest, is_way, leads, routes_from }
+import ./winners { Move, are_all_moves, find_moves, fires }
 
 pub type Access = open(way_in: Route, way_back: Route) | trap(way_in: Route) | unreachable
 
@@ -14,35 +15,103 @@ pub type Standing =
 
 pub data Survey { moves: List<Move>, modes: List<Access>, commands: List<Standing> }
 
+spec fn Access.is_true_of(self, map: Keymap, mode: Size) -> Bool {
+  match self {
+    :open(way_in, way_back) =>
+      is_way(map, start, mode, way_in) and is_way(map, mode, start, way_back)
+    :trap(way_in) => is_way(map, start, mode, way_in) and not can_reach(map, mode, start)
+    :unreachable => not can_reach(map, start, mode)
+  }
+}
+
+spec fn Standing.is_true_of(self, map: Keymap, command: Size) -> Bool {
+  match self {
+    :usable(route) => runs(map, route, command) and can_reach(map, route.end, start)
+    :trapped(route) => runs(map, route, command) and every mode: Size {
+      if can_run_in(map, mode, command) { not can_reach(map, mode, start) }
+    }
+    :hidden | :unreachable | :unbound => every mode: Size { not can_run_in(map, mode, command) }
+  }
+}
+
+spec fn runs(map: Keymap, route: Route, command: Size) -> Bool {
+  leads(map, route.moves, start, route.end)
+    and route.moves.last() is some(last)
+    and map.bindings[last.binding].action == :run(command)
+}
+
+spec fn can_run_in(map: Keymap, mode: Size, command: Size) -> Bool {
+  can_reach(map, start, mode) and any binding: Size, presses: Presses {
+    fires(map, mode, binding, presses) and map.bindings[binding].action == :run(command)
+  }
+}
+
 pub fn Survey.new(map: Keymap) -> Survey {
+  claim are_all_moves(map, result.moves)
+  claim result.modes.size == map.modes.size and result.commands.size == map.commands.size
+  claim every mode, reach in result.modes { reach.is_true_of(map, mode) }
+  claim every command, found in result.commands { found.is_true_of(map, command) }
+
+  // Whatever has been pressed, there's a way back or there's a warning.
+  claim every walk: [Move], mode: Size {
+    if leads(map, walk, start, mode) {
+      can_reach(map, mode, start) or result.modes[mode] is :trap(_)
+    }
+  }
+
   moves = find_moves(map)
-  ways_in = routes_from(map, moves, start)
-
   var modes = List<Access>()
-  for way_in in ways_in { modes.push(access(map, moves, way_in)) }
+  for mode, way_in in routes_from(map, moves, start) {
+    invariant modes.size == mode and every done, reach in modes { reach.is_true_of(map, done) }
 
-  safe_ways_in = modes.map(mode => mode.safe_way_in())
+    modes.push(access(map, moves, mode, way_in))
+  }
+
   var commands = List<Standing>()
   for command in 0..map.commands.size {
-    runs = moves.filter(move => map.bindings[move.binding].action == :run(command))
-    commands.push(
-      if easiest(map, safe_ways_in, runs) is some(route) {
-        :usable(route)
-      } else if easiest(map, ways_in, runs) is some(route) {
-        :trapped(route)
-      } else {
-        why_lost(map, modes, command)
-      }
-    )
+    invariant commands.size == command
+      and every done, found in commands { found.is_true_of(map, done) }
+
+    commands.push(standing_of(map, moves, modes, command))
   }
 
   Survey { moves, modes, commands }
 }
 
-fn access(map: Keymap, moves: [Move], way_in: Route?) -> Access {
+fn access(map: Keymap, moves: [Move], mode: Size, way_in: Route?) -> Access {
+  proved require are_all_moves(map, moves) and is_way(map, start, mode, way_in)
+  claim result.is_true_of(map, mode)
+
   route = way_in else return :unreachable
-  ways_out = routes_from(map, moves, route.end)
+  ways_out = routes_from(map, moves, mode)
   if ways_out[start] is some(way_back) { :open(route, way_back) } else { :trap(route) }
+}
+
+fn standing_of(map: Keymap, moves: [Move], modes: [Access], command: Size) -> Standing {
+  proved require are_all_moves(map, moves) and modes.size == map.modes.size
+  proved require every mode, reach in modes { reach.is_true_of(map, mode) }
+  claim result.is_true_of(map, command)
+
+  last_moves = moves.filter(move => map.bindings[move.binding].action == :run(command))
+  prove every mode: Size {
+    if can_run_in(map, mode, command) {
+      any move in last_moves { move.mode == mode }
+    }
+  }
+
+  if easiest(map, modes.map(mode => mode.safe_way_in()), last_moves) is some(route) {
+    return :usable(route)
+  }
+
+  if easiest(map, modes.map(mode => mode.way_into_trap()), last_moves) is some(route) {
+    return :trapped(route)
+  }
+
+  why_lost(map, modes, command)
+}
+
+fn Access.way_into_trap(self) -> Route? {
+  if self is :trap(way_in) { way_in } else { none }
 }
 
 fn Access.safe_way_in(self) -> Route? {
