@@ -105,5 +105,11 @@ pub fn unpack(presses: Presses, length: Length) -> List<Chord> {
 
 // Whether a sequence that matches this pattern can begin with the chord.
 pub fn Pattern.begins_with(self, chord: Chord) -> Bool {
+  claim every presses: Presses {
+    if @matches(presses) and (presses & all_keys) == chord { result }
+  }
+
+  claim if result { @matches(chord | (@down & ~u64(all_keys))) }
+
   Pattern { down: @down & all_keys, up: @up & all_keys }.matches(chord)
 }

@@ -40,6 +40,16 @@ fn answer_of(map: Keymap, binding: Size) -> Answer {
 }
 
 fn replayed(old_table: OldTable, mode: Size, presses: [Chord], expected: [Answer]) -> Directions {
+  claim if succeeds {
+    result.mode == mode
+      and result.presses == presses
+      and result.answers == expected
+      and last OldTable.replay(_, from, pressed) returned given
+      and from == mode
+      and pressed == presses
+      and given == expected
+  }
+
   answers = old_table.replay(mode, presses)
   if answers != expected { fail Disagreement {} }
   Directions { mode, presses, answers }

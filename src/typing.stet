@@ -1,22 +1,75 @@
 // Bindings that take over ordinary typing.
-import ./chords { Chord, space }
+import ./chords { Chord, Presses, all_keys, space }
 import ./keymap { Keymap }
+import ./winners { applies }
 
 // Because of the binding, none of these chords types in any of these modes. That includes a binding
 // that's hidden, since removing the one that hides it wouldn't give the chords back.
 pub data Takeover { binding: Size, modes: List<Size>, taken: List<Chord> }
 
+spec fn would_type(map: Keymap, mode: Size, chord: u64) -> Bool {
+  mode < map.modes.size
+    and not map.modes[mode].is_silent
+    and chord != 0
+    and (chord == space or (chord & space) == 0)
+}
+
 pub fn takeover(map: Keymap, binding: Size) -> Takeover? {
-  own = map.bindings[binding]
-  var modes = List<Size>(), taken = List<Chord>()
-  for at, mode in map.modes {
-    if not mode.is_silent and map.has_layer(at, own.mode) { modes.push(at) }
+  require binding < map.bindings.size
+  claim every mode: Size, presses: Presses {
+    if would_type(map, mode, presses & all_keys) and applies(map, mode, binding, presses) {
+      result is some(found) and found.modes.has(mode) and found.taken.has(presses & all_keys)
+    }
   }
 
-  // Space is the highest key, so the chords before it are those of dots alone.
-  for chord in u64(1)..=space {
-    if own.pattern.begins_with(chord) { taken.push(chord) }
+  claim if result is some(found) {
+    found.binding == binding
+      and found.modes.size > 0
+      and found.taken.size > 0
+      and (every mode in found.modes {
+        mode < map.modes.size and map.has_layer(mode, map.bindings[binding].mode)
+      })
+      and every chord in found.taken {
+        map.bindings[binding].pattern.begins_with(chord)
+          and every mode in found.modes { would_type(map, mode, chord) }
+      }
+  }
+
+  own = map.bindings[binding]
+  all_modes = List.filled_by(map.modes.size, mode => Size(mode))
+  modes = all_modes.filter(mode => not map.modes[mode].is_silent and map.has_layer(mode, own.mode))
+  taken = typing_chords().filter(chord => own.pattern.begins_with(chord))
+  prove every mode in 0..map.modes.size {
+    if not map.modes[mode].is_silent and map.has_layer(mode, own.mode) {
+      all_modes[mode] == mode and modes.has(mode)
+    }
+  }
+
+  prove every chord: Chord {
+    if (chord == space or (chord & space) == 0) and own.pattern.begins_with(chord) {
+      taken.has(chord)
+    }
+  }
+
+  prove every mode: Size, presses: Presses {
+    if would_type(map, mode, presses & all_keys) and own.pattern.matches(presses) {
+      taken.has(presses & all_keys)
+    }
   }
 
   if modes.is_empty() or taken.is_empty() { none } else { Takeover { binding, modes, taken } }
+}
+
+// Space is the highest key, so the chords before it are those of dots alone.
+fn typing_chords() -> List<Chord> {
+  claim every chord: Chord {
+    result.has(chord) == (chord == space or (chord & space) == 0)
+  }
+
+  all = List.filled_by(space, at => Chord(at + 1))
+  prove every chord: Chord {
+    if chord <= space { all[Int(chord) - 1] == chord }
+  }
+
+  all
 }

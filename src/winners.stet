@@ -16,7 +16,7 @@ pub spec fn fires(map: Keymap, mode: Size, binding: Size, presses: Presses) -> B
     }
 }
 
-spec fn applies(map: Keymap, mode: Size, binding: Size, presses: Presses) -> Bool {
+pub spec fn applies(map: Keymap, mode: Size, binding: Size, presses: Presses) -> Bool {
   own = map.bindings[binding]
   own.pattern.matches(presses) and (own.mode == mode or map.modes[mode].beneath.has(own.mode))
 }
