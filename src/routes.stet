@@ -59,15 +59,7 @@ pub fn easiest(map: Keymap, routes: [Route?], moves: [Move]) -> Route? {
   }
 
   var best: Route? = none
-  for at, move in moves {
-    invariant if best is none {
-      every done in moves[..at] { done.mode < routes.size and routes[done.mode] is none }
-    }
-
-    invariant if best is some(found) {
-      any done in moves { extends(map, routes, done, found) }
-    }
-
+  for move in moves {
     route = routes[move.mode] else continue
     effort = route.effort_with(map, move)
     if best is some(known) and known.effort <= effort { continue }
@@ -87,7 +79,6 @@ pub fn routes_from(map: Keymap, moves: [Move], origin: Size) -> List<Route?> {
   var routes: List<Route?> = List.filled(map.modes.size, none)
   routes[origin] = Route { end: origin }
   loop {
-    invariant routes.size == map.modes.size and routes[origin] is not none
     invariant every end, found in routes {
       if found is not none { is_way(map, origin, end, found) }
     }

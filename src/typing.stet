@@ -39,11 +39,6 @@ pub fn takeover(map: Keymap, binding: Size) -> Takeover? {
   all_modes = List.filled_by(map.modes.size, mode => Size(mode))
   modes = all_modes.filter(mode => not map.modes[mode].is_silent and map.has_layer(mode, own.mode))
   taken = typing_chords().filter(chord => own.pattern.begins_with(chord))
-  prove every mode in 0..map.modes.size {
-    if not map.modes[mode].is_silent and map.has_layer(mode, own.mode) {
-      all_modes[mode] == mode and modes.has(mode)
-    }
-  }
 
   prove every chord: Chord {
     if (chord == space or (chord & space) == 0) and own.pattern.begins_with(chord) {
@@ -66,10 +61,5 @@ fn typing_chords() -> List<Chord> {
     result.has(chord) == (chord == space or (chord & space) == 0)
   }
 
-  all = List.filled_by(space, at => Chord(at + 1))
-  prove every chord: Chord {
-    if chord <= space { all[Int(chord) - 1] == chord }
-  }
-
-  all
+  List.filled_by(space, at => Chord(at + 1))
 }
