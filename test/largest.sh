@@ -1,0 +1,37 @@
+#!/bin/sh
+# Runs the built program, $PROGRAM, on a file with every table full. Its 32 modes lie over one
+# another, and each leads only to the next, so all but the first are traps. Every binding has four
+# chords, and every name has 255 bytes.
+set -eu
+
+awk '
+function name(prefix, number) { return sprintf("%s%0254d", prefix, number) }
+function dots(number,  dot, text) {
+  for (dot = 1; number > 0; dot++) {
+    if (number % 2) text = text dot
+    number = int(number / 2)
+  }
+  return text
+}
+BEGIN {
+  print "mode", name("m", 0)
+  for (i = 1; i < 32; i++) print "mode", name("m", i), "over", name("m", i - 1)
+  for (i = 0; i < 4096; i++) print "command", name("c", i)
+  for (i = 0; i < 31; i++) print "bind", name("m", i), "s8 1 2 3 enter", name("m", i + 1)
+  for (i = 0; i < 4065; i++) {
+    print "bind", name("m", i % 32), "s18?", dots(1 + i % 64), dots(1 + int(i / 64)), "*",
+      "run", name("c", i)
+  }
+}' > largest.txt
+
+"$PROGRAM" pack largest.txt --out largest.bkb
+"$PROGRAM" reference largest.bkb > reference
+test "$(grep -c 'To run c' reference)" = 4065
+test "$(grep -c 'It has no binding' reference)" = 31
+
+code=0
+"$PROGRAM" conflicts largest.bkb > conflicts || code=$?
+test "$code" = 1
+test "$(grep -c 'has no way back to' conflicts)" = 31
+test "$(grep -c 'is trapped in' conflicts)" = $((4065 - 128))
+test "$(head -n 1 conflicts)" = 'The file has 3,999 conflicts.'
