@@ -21,3 +21,19 @@
 4. If a binding takes a chord that I would type with, I am told.
 5. Everything makes sense read aloud, with no columns and no color.
 6. The new reader takes the files that the old one takes, and refuses the rest.
+
+## Other rules
+
+- A command's sequence starts in the first mode. It stays out of traps if it can, and then has the
+  fewest chords. A tie goes to the one with fewer keys, among those that were found.
+- A wildcard key is listed only if the binding wouldn't win without it.
+- A trap's warning is spoken before the keys that lead into it.
+- A command with no binding is called unreachable.
+- A mode that can't be entered is no conflict if it lies beneath one that can.
+- A binding that takes over typing is reported even if it's hidden, or its mode can't be reached.
+- A hidden binding or an overlap comes with one example, and the binding that wins there. Other
+  bindings may take its other keys.
+- A binding that a higher mode overrides is an overlap. Overlaps don't change the exit code.
+- Bindings are numbered from 1 in the file's order, and a hyphen in a name is spoken as a space.
+- A damaged file is refused whole, with the place of the first damage, counting bytes from 0.
+- `pack` replaces its output all at once, and refuses to replace its source.
