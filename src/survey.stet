@@ -24,13 +24,20 @@ spec fn Access.is_true_of(self, map: Keymap, mode: Size) -> Bool {
   }
 }
 
+spec fn are_all_modes(map: Keymap, modes: [Access]) -> Bool {
+  modes.size == map.modes.size and every mode, reach in modes { reach.is_true_of(map, mode) }
+}
+
 spec fn Standing.is_true_of(self, map: Keymap, command: Size) -> Bool {
   match self {
     :usable(route) => runs(map, route, command) and can_reach(map, route.end, start)
     :trapped(route) => runs(map, route, command) and every mode: Size {
       if can_run_in(map, mode, command) { not can_reach(map, mode, start) }
     }
-    :hidden | :unreachable | :unbound => every mode: Size { not can_run_in(map, mode, command) }
+    :hidden => not can_run(map, command) and is_bound_in_reach(map, command)
+    :unreachable =>
+      not can_run(map, command) and is_bound(map, command) and not is_bound_in_reach(map, command)
+    :unbound => not can_run(map, command) and not is_bound(map, command)
   }
 }
 
@@ -43,6 +50,27 @@ spec fn runs(map: Keymap, route: Route, command: Size) -> Bool {
 spec fn can_run_in(map: Keymap, mode: Size, command: Size) -> Bool {
   can_reach(map, start, mode) and any binding: Size, presses: Presses {
     fires(map, mode, binding, presses) and map.bindings[binding].action == :run(command)
+  }
+}
+
+spec fn can_run(map: Keymap, command: Size) -> Bool {
+  any mode: Size { can_run_in(map, mode, command) }
+}
+
+spec fn is_bound(map: Keymap, command: Size) -> Bool {
+  any binding in map.bindings { binding.action == :run(command) }
+}
+
+spec fn is_bound_in_reach(map: Keymap, command: Size) -> Bool {
+  any binding in map.bindings {
+    binding.action == :run(command) and is_in_reach(map, binding.mode)
+  }
+}
+
+// You can get into this mode, or into one that lies over it.
+spec fn is_in_reach(map: Keymap, layer: Size) -> Bool {
+  any mode in 0..map.modes.size {
+    can_reach(map, start, mode) and (mode == layer or map.modes[mode].beneath.has(layer))
   }
 }
 
@@ -88,8 +116,7 @@ fn access(map: Keymap, moves: [Move], mode: Size, way_in: Route?) -> Access {
 }
 
 fn standing_of(map: Keymap, moves: [Move], modes: [Access], command: Size) -> Standing {
-  proved require are_all_moves(map, moves) and modes.size == map.modes.size
-  proved require every mode, reach in modes { reach.is_true_of(map, mode) }
+  proved require are_all_moves(map, moves) and are_all_modes(map, modes)
   claim result.is_true_of(map, command)
 
   last_moves = moves.filter(move => map.bindings[move.binding].action == :run(command))
@@ -121,6 +148,9 @@ fn Access.safe_way_in(self) -> Route? {
 // Whether a reachable mode has this mode's bindings. A mode that's never entered may still lie
 // beneath one that is.
 pub fn is_in_use(map: Keymap, modes: [Access], layer: Size) -> Bool {
+  proved require are_all_modes(map, modes)
+  claim result == is_in_reach(map, layer)
+
   for mode, reach in modes {
     if reach is not :unreachable and map.has_layer(mode, layer) { return true }
   }
@@ -129,6 +159,9 @@ pub fn is_in_use(map: Keymap, modes: [Access], layer: Size) -> Bool {
 }
 
 fn why_lost(map: Keymap, modes: [Access], command: Size) -> Standing {
+  proved require are_all_modes(map, modes) and not can_run(map, command)
+  claim result.is_true_of(map, command)
+
   bindings = map.bindings.filter(binding => binding.action == :run(command))
   if bindings.is_empty() { return :unbound }
   if bindings.any(binding => is_in_use(map, modes, binding.mode)) { :hidden } else { :unreachable }

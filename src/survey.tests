@@ -58,6 +58,19 @@ test "each command that can't be used has its reason" {
   expect found.commands is [:trapped(_), :hidden, :unreachable, :unbound]
 }
 
+test "a command that's hidden within reach is hidden, even if it's also bound out of reach" {
+  found = Survey(keymap_of("""
+    mode a
+    mode lost
+    command x
+    bind a s1 enter a
+    bind lost s1 run x
+    bind a s1 run x
+    bind lost s2 run x
+    """))
+  expect found.commands is [:hidden]
+}
+
 const too_far = 1000
 
 // The fewest chords from each mode to each other, from the old lookup's answers alone.
