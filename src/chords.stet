@@ -27,6 +27,9 @@ pub fn Pattern.overlaps(self, other: Pattern) -> Bool {
 
 pub fn Pattern.intersection(self, other: Pattern) -> Pattern {
   require @overlaps(other)
+  claim every presses: Presses {
+    result.matches(presses) == (@matches(presses) and other.matches(presses))
+  }
 
   Pattern { down: @down | other.down, up: @up | other.up }
 }
@@ -78,6 +81,13 @@ pub spec fn is_pressable(presses: Presses, length: Length) -> Bool {
     and (length < 2 or ((presses >> 9) & all_keys) != 0)
     and (length < 3 or ((presses >> 18) & all_keys) != 0)
     and (length < 4 or ((presses >> 27) & all_keys) != 0)
+}
+
+// Whether each of the first `length` chords has a key that may be down.
+pub fn Pattern.can_be_pressed(self, length: Length) -> Bool {
+  claim result == is_pressable(~@up, length)
+
+  empty_chords[..length].all(empty => not empty.matches(~@up))
 }
 
 // Like `find_outside`, but each of the first `length` chords has a key down.

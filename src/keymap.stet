@@ -18,12 +18,14 @@ pub data Mode {
 }
 
 pub type Action = run(Size) | enter(Size)
+
 pub data Binding { mode: Size, length: Length, pattern: Pattern, action: Action }
+  where pattern.can_be_pressed(length)
 
 pub data Keymap { modes: List<Mode>, commands: List<Name>, bindings: List<Binding> }
   where modes.size > 0
     and (every binding in bindings {
-      if binding.action is :enter(mode) { mode < modes.size }
+      binding.mode < modes.size and if binding.action is :enter(mode) { mode < modes.size }
     })
     and every at, mode in modes {
       if mode.beneath.first() is some(lower) {

@@ -28,6 +28,14 @@ spec fn beats(map: Keymap, binding: Size, other: Size) -> Bool {
     or (a.length == b.length and (a.mode > b.mode or (a.mode == b.mode and binding < other)))
 }
 
+pub spec fn can_fire_in(map: Keymap, mode: Size, binding: Size) -> Bool {
+  any presses: Presses { fires(map, mode, binding, presses) }
+}
+
+pub spec fn never_fires(map: Keymap, binding: Size) -> Bool {
+  every mode: Size { not can_fire_in(map, mode, binding) }
+}
+
 // Every move fires, and every binding that can fire in a mode has a move there.
 pub spec fn are_all_moves(map: Keymap, moves: [Move]) -> Bool {
   (every move in moves { fires(map, move.mode, move.binding, move.presses) })
@@ -77,6 +85,15 @@ pub fn rivals(map: Keymap, mode: Size, binding: Size) -> List<Size> {
     if map.bindings[binding].pattern.overlaps(other.pattern)
         and is_rival(map, mode, rival, binding) {
       result.has(rival)
+    }
+  }
+
+  // It fires on any of its keys that none of them matches.
+  claim every presses: Presses {
+    if applies(map, mode, binding, presses)
+        and is_pressable(presses, map.bindings[binding].length) {
+      fires(map, mode, binding, presses)
+        or any rival in result { map.bindings[rival].pattern.matches(presses) }
     }
   }
 
@@ -164,8 +181,23 @@ pub fn find_moves(map: Keymap) -> List<Move> {
 
 // Returns the move that fires within the first `length` chords, if any does.
 pub fn winner(map: Keymap, mode: Size, presses: Presses, length: Length) -> Move? {
+  require mode < map.modes.size
+  claim if is_pressable(presses, length) and result is some(move) {
+    move.mode == mode and move.presses == presses and fires(map, mode, move.binding, presses)
+  }
+
   var best: Size? = none
   for at, binding in map.bindings {
+    invariant if best is some(leader) {
+      leader < at and map.bindings[leader].length <= length and applies(map, mode, leader, presses)
+    }
+
+    invariant every other in 0..at {
+      if map.bindings[other].length <= length and applies(map, mode, other, presses) {
+        best is some(leader) and (leader == other or beats(map, leader, other))
+      }
+    }
+
     if binding.length > length
         or not binding.pattern.matches(presses)
         or not is_active(map, mode, at) {
