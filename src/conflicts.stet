@@ -2,10 +2,11 @@
 import ./directions { Directions }
 import ./keymap { Keymap, start }
 import ./legacy { OldTable }
-import ./losses { Loss, find_losses }
+import ./losses { Loss, find_losses, has_losses_of }
 import ./reference { command_line, instruction }
 import ./speech { Line, binding_name, mode_name, spoken_list }
-import ./survey { Survey, is_in_use }
+import ./survey { Access, Standing, Survey, are_all_modes, is_in_use }
+import ./truth { Kind, announces, are_conflicts, covers, is_conflict, subject_count }
 import ./typing { Takeover, takeover }
 import ./winners { winner }
 
@@ -13,41 +14,120 @@ import ./winners { winner }
 pub data Report { conflicts: List<Line>, overlaps: List<Line> }
 
 pub fn Report.new(map: Keymap, old_table: OldTable) -> Report {
+  claim if succeeds { are_conflicts(map, result.conflicts) }
+  claim if succeeds {
+    every kind: Kind {
+      covers(map, result.conflicts, kind, subject_count(map, kind))
+    }
+  }
+
   found = Survey(map)
-  var conflicts = List<Line>()
-  for mode, reach in found.modes {
+  losses = find_losses(map, found.moves)
+  conflicts = trap_lines(map, old_table, found.modes)
+    + takeover_lines(map, old_table)
+    + lost_command_lines(map, old_table, found.commands)
+    + lost_mode_lines(map, found.modes)
+    + hidden_binding_lines(map, old_table, losses)
+  overlaps = losses.filter(loss => loss.extent is not :hidden)
+  Report { conflicts, overlaps: overlaps.map(loss => loss_line(map, old_table, loss)) }
+}
+
+fn trap_lines(map: Keymap, old_table: OldTable, modes: [Access]) -> List<Line> {
+  proved require are_all_modes(map, modes)
+  claim if succeeds {
+    are_conflicts(map, result) and covers(map, result, :trap, modes.size)
+  }
+
+  var lines = List<Line>()
+  for mode, reach in modes {
+    invariant are_conflicts(map, lines) and covers(map, lines, :trap, mode)
+
     :trap(way_in) = reach else continue
-    conflicts.push(
-      "The {mode_name(map, mode)} has no way back to {mode_name(map, start)}. "
-        + instruction(map, old_table, way_in)
-    )
+    line: Line = "The {mode_name(map, mode)} has no way back to {mode_name(map, start)}. "
+      + instruction(map, old_table, way_in)
+    prove is_conflict(map, :trap, mode) and announces(map, line, :trap, mode)
+    lines.push(line)
   }
 
+  lines
+}
+
+fn takeover_lines(map: Keymap, old_table: OldTable) -> List<Line> {
+  claim if succeeds {
+    are_conflicts(map, result) and covers(map, result, :takeover, map.bindings.size)
+  }
+
+  var lines = List<Line>()
   for binding in 0..map.bindings.size {
-    if takeover(map, binding) is some(taking) {
-      conflicts.push(takeover_line(map, old_table, taking))
+    invariant are_conflicts(map, lines) and covers(map, lines, :takeover, binding)
+
+    taking = takeover(map, binding) else continue
+    prove is_conflict(map, :takeover, binding)
+    lines.push(takeover_line(map, old_table, taking))
+  }
+
+  lines
+}
+
+fn lost_command_lines(map: Keymap, old_table: OldTable, commands: [Standing]) -> List<Line> {
+  proved require commands.size == map.commands.size
+  proved require every command, standing in commands { standing.is_true_of(map, command) }
+  claim if succeeds {
+    are_conflicts(map, result) and covers(map, result, :lost_command, commands.size)
+  }
+
+  var lines = List<Line>()
+  for command, standing in commands {
+    invariant are_conflicts(map, lines) and covers(map, lines, :lost_command, command)
+
+    prove is_conflict(map, :lost_command, command) == (standing is not :usable(_))
+    if standing is not :usable(_) { lines.push(command_line(map, old_table, command, standing)) }
+  }
+
+  lines
+}
+
+fn lost_mode_lines(map: Keymap, modes: [Access]) -> List<Line> {
+  proved require are_all_modes(map, modes)
+  claim are_conflicts(map, result) and covers(map, result, :lost_mode, modes.size)
+
+  var lines = List<Line>()
+  for mode in 0..modes.size {
+    invariant are_conflicts(map, lines) and covers(map, lines, :lost_mode, mode)
+
+    if is_in_use(map, modes, mode) { continue }
+
+    line: Line = "The {mode_name(map, mode)} is unreachable."
+    prove is_conflict(map, :lost_mode, mode) and announces(map, line, :lost_mode, mode)
+    lines.push(line)
+  }
+
+  lines
+}
+
+fn hidden_binding_lines(map: Keymap, old_table: OldTable, losses: [Loss]) -> List<Line> {
+  proved require every loss in losses { loss.is_true_of(map) }
+  proved require every binding in 0..map.bindings.size { has_losses_of(map, losses, binding) }
+  claim if succeeds {
+    are_conflicts(map, result) and covers(map, result, :hidden_binding, map.bindings.size)
+  }
+
+  var lines = List<Line>()
+  for at, loss in losses {
+    invariant are_conflicts(map, lines)
+    invariant every done in losses[..at] {
+      if done.extent is :hidden {
+        any line in lines { announces(map, line, :hidden_binding, done.binding) }
+      }
+    }
+
+    if loss.extent is :hidden {
+      prove is_conflict(map, :hidden_binding, loss.binding)
+      lines.push(loss_line(map, old_table, loss))
     }
   }
 
-  for command, standing in found.commands {
-    if standing is not :usable(_) {
-      conflicts.push(command_line(map, old_table, command, standing))
-    }
-  }
-
-  for mode in 0..map.modes.size {
-    if not is_in_use(map, found.modes, mode) {
-      conflicts.push("The {mode_name(map, mode)} is unreachable.")
-    }
-  }
-
-  var overlaps = List<Line>()
-  for loss in find_losses(map, found.moves) {
-    line = loss_line(map, old_table, loss)
-    if loss.extent is :hidden { conflicts.push(line) } else { overlaps.push(line) }
-  }
-
-  Report { conflicts, overlaps }
+  lines
 }
 
 pub fn Report.lines(self) -> List<Line> {
@@ -63,6 +143,8 @@ pub fn Report.lines(self) -> List<Line> {
 }
 
 fn takeover_line(map: Keymap, old_table: OldTable, taking: Takeover) -> Line {
+  claim if succeeds { announces(map, result, :takeover, taking.binding) }
+
   modes = spoken_list(taking.modes.map(mode => mode_name(map, mode)))
   var line = "{binding_name(map, taking.binding)} takes over ordinary typing. "
     + "It takes {taking.taken.size.with_noun("chord", "chords")} in {modes}. "
@@ -81,6 +163,10 @@ fn takeover_line(map: Keymap, old_table: OldTable, taking: Takeover) -> Line {
 }
 
 fn loss_line(map: Keymap, old_table: OldTable, loss: Loss) -> Line {
+  claim if succeeds and loss.extent is :hidden {
+    announces(map, result, :hidden_binding, loss.binding)
+  }
+
   mode = mode_name(map, loss.instead.mode)
   fate = match loss.extent {
     :hidden => "is hidden, and never fires"

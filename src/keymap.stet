@@ -25,7 +25,10 @@ pub data Binding { mode: Size, length: Length, pattern: Pattern, action: Action 
 pub data Keymap { modes: List<Mode>, commands: List<Name>, bindings: List<Binding> }
   where modes.size > 0
     and (every binding in bindings {
-      binding.mode < modes.size and if binding.action is :enter(mode) { mode < modes.size }
+      binding.mode < modes.size and match binding.action {
+        :run(command) => command < commands.size
+        :enter(mode) => mode < modes.size
+      }
     })
     and every at, mode in modes {
       if mode.beneath.first() is some(lower) {

@@ -14,7 +14,7 @@ pub type Extent =
 // `instead` is what fires on one of the sequences that the binding loses.
 pub data Loss { binding: Size, extent: Extent, instead: Move }
 
-spec fn Loss.is_true_of(self, map: Keymap) -> Bool {
+pub spec fn Loss.is_true_of(self, map: Keymap) -> Bool {
   takes_keys(map, @instead, @binding) and match @extent {
     :hidden => never_fires(map, @binding)
     :overridden => not never_fires(map, @binding) and not can_fire_in(map, @instead.mode, @binding)
@@ -57,7 +57,7 @@ pub fn find_losses(map: Keymap, moves: [Move]) -> List<Loss> {
   losses
 }
 
-spec fn has_losses_of(map: Keymap, losses: [Loss], binding: Size) -> Bool {
+pub spec fn has_losses_of(map: Keymap, losses: [Loss], binding: Size) -> Bool {
   (if never_fires(map, binding) {
     any loss in losses { loss.binding == binding }
   })

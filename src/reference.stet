@@ -5,6 +5,7 @@ import ./legacy { OldTable }
 import ./routes { Route }
 import ./speech { Line, command_name, mode_name, spoken_list }
 import ./survey { Access, Standing, Survey }
+import ./truth { announces }
 
 pub fn reference(map: Keymap, old_table: OldTable) -> List<Line> {
   found = Survey(map)
@@ -27,6 +28,11 @@ pub fn instruction(map: Keymap, old_table: OldTable, route: Route) -> Text {
 }
 
 pub fn command_line(map: Keymap, old_table: OldTable, command: Size, standing: Standing) -> Line {
+  proved require command < map.commands.size and standing.is_true_of(map, command)
+  claim if succeeds and standing is not :usable(_) {
+    announces(map, result, :lost_command, command)
+  }
+
   subject = "The command {command_name(map, command)}"
   match standing {
     :usable(route) => instruction(map, old_table, route)

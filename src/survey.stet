@@ -15,7 +15,7 @@ pub type Standing =
 
 pub data Survey { moves: List<Move>, modes: List<Access>, commands: List<Standing> }
 
-spec fn Access.is_true_of(self, map: Keymap, mode: Size) -> Bool {
+pub spec fn Access.is_true_of(self, map: Keymap, mode: Size) -> Bool {
   match self {
     :open(way_in, way_back) =>
       is_way(map, start, mode, way_in) and is_way(map, mode, start, way_back)
@@ -24,11 +24,11 @@ spec fn Access.is_true_of(self, map: Keymap, mode: Size) -> Bool {
   }
 }
 
-spec fn are_all_modes(map: Keymap, modes: [Access]) -> Bool {
+pub spec fn are_all_modes(map: Keymap, modes: [Access]) -> Bool {
   modes.size == map.modes.size and every mode, reach in modes { reach.is_true_of(map, mode) }
 }
 
-spec fn Standing.is_true_of(self, map: Keymap, command: Size) -> Bool {
+pub spec fn Standing.is_true_of(self, map: Keymap, command: Size) -> Bool {
   match self {
     :usable(route) => runs(map, route, command) and can_reach(map, route.end, start)
     :trapped(route) => runs(map, route, command) and every mode: Size {
@@ -47,28 +47,28 @@ spec fn runs(map: Keymap, route: Route, command: Size) -> Bool {
     and map.bindings[last.binding].action == :run(command)
 }
 
-spec fn can_run_in(map: Keymap, mode: Size, command: Size) -> Bool {
+pub spec fn can_run_in(map: Keymap, mode: Size, command: Size) -> Bool {
   can_reach(map, start, mode) and any binding: Size, presses: Presses {
     fires(map, mode, binding, presses) and map.bindings[binding].action == :run(command)
   }
 }
 
-spec fn can_run(map: Keymap, command: Size) -> Bool {
+pub spec fn can_run(map: Keymap, command: Size) -> Bool {
   any mode: Size { can_run_in(map, mode, command) }
 }
 
-spec fn is_bound(map: Keymap, command: Size) -> Bool {
+pub spec fn is_bound(map: Keymap, command: Size) -> Bool {
   any binding in map.bindings { binding.action == :run(command) }
 }
 
-spec fn is_bound_in_reach(map: Keymap, command: Size) -> Bool {
+pub spec fn is_bound_in_reach(map: Keymap, command: Size) -> Bool {
   any binding in map.bindings {
     binding.action == :run(command) and is_in_reach(map, binding.mode)
   }
 }
 
 // You can get into this mode, or into one that lies over it.
-spec fn is_in_reach(map: Keymap, layer: Size) -> Bool {
+pub spec fn is_in_reach(map: Keymap, layer: Size) -> Bool {
   any mode in 0..map.modes.size {
     can_reach(map, start, mode) and (mode == layer or map.modes[mode].beneath.has(layer))
   }

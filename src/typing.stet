@@ -14,8 +14,15 @@ spec fn would_type(map: Keymap, mode: Size, chord: u64) -> Bool {
     and (chord == space or (chord & space) == 0)
 }
 
+pub spec fn takes_typing(map: Keymap, binding: Size) -> Bool {
+  binding < map.bindings.size and any mode: Size, presses: Presses {
+    would_type(map, mode, presses & all_keys) and applies(map, mode, binding, presses)
+  }
+}
+
 pub fn takeover(map: Keymap, binding: Size) -> Takeover? {
   require binding < map.bindings.size
+  claim (result is not none) == takes_typing(map, binding)
   claim every mode: Size, presses: Presses {
     if would_type(map, mode, presses & all_keys) and applies(map, mode, binding, presses) {
       result is some(found) and found.modes.has(mode) and found.taken.has(presses & all_keys)
@@ -52,7 +59,12 @@ pub fn takeover(map: Keymap, binding: Size) -> Takeover? {
     }
   }
 
-  if modes.is_empty() or taken.is_empty() { none } else { Takeover { binding, modes, taken } }
+  if modes.is_empty() or taken.is_empty() { return none }
+
+  spec example = taken[0] | (own.pattern.down & ~u64(all_keys))
+  prove (example & all_keys) == taken[0]
+  prove would_type(map, modes[0], example & all_keys) and applies(map, modes[0], binding, example)
+  Takeover { binding, modes, taken }
 }
 
 // Space is the highest key, so the chords before it are those of dots alone.

@@ -1,0 +1,70 @@
+// What is wrong with a file, and the words that have to say so, for claims. It's all worded apart
+// from the code that writes the reports, which it checks.
+import ./keymap { Keymap, start }
+import ./routes { can_reach }
+import ./speech { Line, binding_words, command_words, mode_words }
+import ./survey { can_run, can_run_in, is_bound, is_bound_in_reach, is_in_reach }
+import ./typing { takes_typing }
+import ./winners { never_fires }
+
+// Each kind of conflict has a subject, which is the index of a mode, a binding or a command.
+pub type Kind = trap | takeover | lost_command | lost_mode | hidden_binding
+
+pub spec fn subject_count(map: Keymap, kind: Kind) -> Int {
+  match kind {
+    :trap | :lost_mode => map.modes.size
+    :takeover | :hidden_binding => map.bindings.size
+    :lost_command => map.commands.size
+  }
+}
+
+pub spec fn is_conflict(map: Keymap, kind: Kind, subject: Size) -> Bool {
+  subject < subject_count(map, kind) and match kind {
+    :trap => can_reach(map, start, subject) and not can_reach(map, subject, start)
+    :takeover => takes_typing(map, subject)
+    :lost_command => every mode: Size {
+      if can_run_in(map, mode, subject) { not can_reach(map, mode, start) }
+    }
+    :lost_mode => not is_in_reach(map, subject)
+    :hidden_binding => never_fires(map, subject)
+  }
+}
+
+pub spec fn announces(map: Keymap, line: [u8], kind: Kind, subject: Size) -> Bool {
+  opaque
+
+  subject < subject_count(map, kind) and line.starts_with(match kind {
+    :trap => "The " + mode_words(map, subject) + " has no way back"
+    :takeover => binding_words(map, subject) + " takes over ordinary typing."
+    :lost_command => "The command " + command_words(map, subject) + fate_words(map, subject)
+    :lost_mode => "The " + mode_words(map, subject) + " is unreachable."
+    :hidden_binding => binding_words(map, subject) + " is hidden, and never fires."
+  })
+}
+
+spec fn fate_words(map: Keymap, lost_command: Size) -> [u8] {
+  if can_run(map, lost_command) { return " is trapped in " }
+  if is_bound_in_reach(map, lost_command) { return " is hidden." }
+  if is_bound(map, lost_command) { return " is unreachable. It is only bound in " }
+  " is unreachable. It has no binding."
+}
+
+// Each line announces a conflict that the file has.
+pub spec fn are_conflicts(map: Keymap, lines: [Line]) -> Bool {
+  every line in lines { is_true_conflict(map, line) }
+}
+
+pub spec fn is_true_conflict(map: Keymap, line: [u8]) -> Bool {
+  any kind: Kind, subject: Size {
+    is_conflict(map, kind, subject) and announces(map, line, kind, subject)
+  }
+}
+
+// Each conflict of this kind has a line, among the first `count` subjects.
+pub spec fn covers(map: Keymap, lines: [Line], kind: Kind, count: Int) -> Bool {
+  every subject: Size {
+    if subject < count and is_conflict(map, kind, subject) {
+      any line in lines { announces(map, line, kind, subject) }
+    }
+  }
+}
