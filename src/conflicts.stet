@@ -6,7 +6,7 @@ import ./losses { Loss, find_losses, has_losses_of }
 import ./reference { command_line, instruction }
 import ./speech { Line, binding_name, mode_name, spoken_list }
 import ./survey { Access, Standing, Survey, are_all_modes, is_in_use }
-import ./truth { Kind, announces, are_conflicts, covers, is_conflict, subject_count }
+import ./truth { Kind, announces, are_all_conflicts, are_conflicts, covers, is_conflict }
 import ./typing { Takeover, takeover }
 import ./winners { winner }
 
@@ -14,12 +14,7 @@ import ./winners { winner }
 pub data Report { conflicts: List<Line>, overlaps: List<Line> }
 
 pub fn Report.new(map: Keymap, old_table: OldTable) -> Report {
-  claim if succeeds { are_conflicts(map, result.conflicts) }
-  claim if succeeds {
-    every kind: Kind {
-      covers(map, result.conflicts, kind, subject_count(map, kind))
-    }
-  }
+  claim if succeeds { are_all_conflicts(map, result.conflicts) }
 
   found = Survey(map)
   losses = find_losses(map, found.moves)
@@ -130,7 +125,29 @@ fn hidden_binding_lines(map: Keymap, old_table: OldTable, losses: [Loss]) -> Lis
   lines
 }
 
+// The lines count the conflicts and then number each one, and do the same for any overlaps.
+pub spec fn Report.is_spoken_as(self, lines: [Line]) -> Bool {
+  end = @conflicts.size + 1
+  lines.size >= end
+    and is_section(lines[..end], "Conflict", @conflicts)
+    and if @overlaps.size == 0 {
+      lines.size == end
+    } else {
+      is_section(lines[end..], "Overlap", @overlaps)
+    }
+}
+
+spec fn is_section(lines: [Line], label: [u8], items: [Line]) -> Bool {
+  lines.size == items.size + 1
+    and lines[0].bytes.starts_with("The file has " + decimal_with_commas(items.size) + " ")
+    and every at, item in items {
+      lines[at + 1] == label + " " + signed_decimal(at + 1) + ". " + item.bytes
+    }
+}
+
 pub fn Report.lines(self) -> List<Line> {
+  claim @is_spoken_as(result)
+
   var lines: List<Line> = ["The file has {@conflicts.size.with_noun("conflict", "conflicts")}."]
   for at, line in @conflicts { lines.push("Conflict {at + 1}. {line}") }
   if @overlaps.is_empty() { return lines }

@@ -13,6 +13,7 @@ import ./legacy { Legacy, OldTable }
 import ./reader
 import ./reference
 import ./speech { Line }
+import ./truth { are_all_conflicts, has_conflict }
 
 type Command =
   | reference(file: cli.File)
@@ -31,10 +32,20 @@ const help: List<Line> = [
   "To make a packed file, run chordbook pack, the source, dash dash out, and the new file.",
 ]
 
+// Only Lines are printed, so the output has no columns and no color. `run` turns off the help that
+// cli.read would print.
+claim never uses Stdout except [speak, cli.read]
+
 type Failure = bad_input(Text) | lost_output(Text) | disagreement
 
+spec fn has_printed(lines: [Line]) -> Bool {
+  io.printed() == lines.flat_map(line => line.bytes + "\n")
+}
+
 fn speak(lines: [Line]) {
-  io.write_stdout(lines.map(line => "{line}\n").join("")) catch e {
+  claim if succeeds { has_printed(lines) }
+
+  io.write_stdout(lines.flat_map(line => "{line}\n".into_bytes())) catch e {
     fail Failure.lost_output("the output is incomplete: {e}")
   }
 }
@@ -47,6 +58,22 @@ fn load(file: cli.File) -> (keymap.Keymap, OldTable) {
 
   old_table = OldTable.load(packed) catch legacy.Unreadable(_) { fail Failure.disagreement }
   (map, old_table)
+}
+
+fn list_conflicts(map: keymap.Keymap, old_table: OldTable) -> u8 {
+  claim if succeeds {
+    any report: conflicts.Report, lines: [Line] {
+      are_all_conflicts(map, report.conflicts) and report.is_spoken_as(lines) and has_printed(lines)
+    }
+  }
+
+  claim if succeeds {
+    result == if has_conflict(map) { 1 } else { 0 }
+  }
+
+  report = conflicts.Report(map, old_table)
+  speak(report.lines())
+  if report.conflicts.is_empty() { 0 } else { 1 }
 }
 
 fn pack(source: Path, out: Path) {
@@ -82,9 +109,7 @@ fn carry_out(command: Command) -> u8 {
     }
     :conflicts(file) => {
       (map, old_table) = load(file)
-      report = conflicts.Report(map, old_table)
-      speak(report.lines())
-      if report.conflicts.is_empty() { 0 } else { 1 }
+      list_conflicts(map, old_table)
     }
     :pack(source, options) => {
       pack(source.path(), options.out.path())

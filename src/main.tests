@@ -57,5 +57,10 @@ test "conflicts exits with 1 only if there are any" with scenarios {
       == CommandResult { stdout: "The file has 0 conflicts.\n" }
     expect run_command("conflicts desk.bkb")
       == CommandResult { exit_code: 1, stdout: desk_conflicts }
+
+    write_file("overlap.bkb", Legacy.pack("mode a\nbind a s1 enter a\nbind a s12? enter a"))
+    overlap = run_command("conflicts overlap.bkb")
+    expect overlap.exit_code == 0
+    expect overlap.stdout.starts_with("The file has 0 conflicts.\nThe file has 1 overlap, ")
   })
 }

@@ -30,6 +30,10 @@ pub spec fn is_conflict(map: Keymap, kind: Kind, subject: Size) -> Bool {
   }
 }
 
+pub spec fn has_conflict(map: Keymap) -> Bool {
+  any kind: Kind, subject: Size { is_conflict(map, kind, subject) }
+}
+
 pub spec fn announces(map: Keymap, line: [u8], kind: Kind, subject: Size) -> Bool {
   opaque
 
@@ -47,6 +51,12 @@ spec fn fate_words(map: Keymap, lost_command: Size) -> [u8] {
   if is_bound_in_reach(map, lost_command) { return " is hidden." }
   if is_bound(map, lost_command) { return " is unreachable. It is only bound in " }
   " is unreachable. It has no binding."
+}
+
+// Every conflict has a line, and nothing else does.
+pub spec fn are_all_conflicts(map: Keymap, lines: [Line]) -> Bool {
+  are_conflicts(map, lines)
+    and every kind: Kind { covers(map, lines, kind, subject_count(map, kind)) }
 }
 
 // Each line announces a conflict that the file has.
