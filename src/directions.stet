@@ -12,9 +12,18 @@ pub type Directions { mode: Size, presses: List<Chord>, answers: List<Answer> }
 // The old lookup didn't do what this program worked out, so one of them has a bug.
 pub data Disagreement {}
 
+// The old lookup has just been given these chords, and these were its answers.
+spec fn Directions.was_replayed(self) -> Bool {
+  last OldTable.replay(_, from, pressed) returned given
+    and from == @mode
+    and pressed == @presses
+    and given == @answers
+}
+
 // Replays moves as one sequence, from the mode of the first.
 pub fn Directions.for_moves(map: Keymap, old_table: OldTable, moves: [Move]) -> Directions {
   require moves.size > 0
+  claim if succeeds { result.was_replayed() and result.mode == moves[0].mode }
 
   var presses = List<Chord>(), expected = List<Answer>()
   for move in moves {
@@ -29,6 +38,8 @@ pub fn Directions.for_moves(map: Keymap, old_table: OldTable, moves: [Move]) -> 
 
 // Replays a chord that begins a sequence, and fires nothing.
 pub fn Directions.for_first_chord(old_table: OldTable, mode: Size, chord: Chord) -> Directions {
+  claim if succeeds { result.was_replayed() }
+
   replayed(old_table, mode, [chord], [:waiting])
 }
 
@@ -44,10 +55,7 @@ fn replayed(old_table: OldTable, mode: Size, presses: [Chord], expected: [Answer
     result.mode == mode
       and result.presses == presses
       and result.answers == expected
-      and last OldTable.replay(_, from, pressed) returned given
-      and from == mode
-      and pressed == presses
-      and given == expected
+      and result.was_replayed()
   }
 
   answers = old_table.replay(mode, presses)

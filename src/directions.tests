@@ -1,10 +1,14 @@
 import ./legacy { Legacy }
-import ./worlds { keymap_of }
+import ./worlds { heard_chord, keymap_of }
 
 expect spoken_chord(0x100) == "space"
 expect spoken_chord(0x080) == "dot 8"
 expect spoken_chord(0x101) == "space with dot 1"
 expect spoken_chord(0x1ff) == "space with dots 1 2 3 4 5 6 7 8"
+
+test "every chord is heard as the keys that it has" {
+  for chord in u64(1)..512 { expect heard_chord(spoken_chord(chord)) == chord }
+}
 
 const source = """
   mode a
@@ -37,4 +41,11 @@ test "a route is refused if the old lookup does anything else" {
   )
   other = OldTable.load(Legacy.pack(source.replace(before, after)))
   expect Directions.for_moves(keymap_of(source), other, route) fails Disagreement {}
+}
+
+test "a chord isn't said to start a sequence unless the old lookup waits" {
+  old_table = OldTable.load(Legacy.pack(source))
+  expect Directions.for_first_chord(old_table, 1, 3).example(keymap_of(source))
+    == "In tool box mode, pressing dots 1 2 will start a sequence."
+  expect Directions.for_first_chord(old_table, 1, each(0x001, 0x101, 0x102)) fails Disagreement {}
 }

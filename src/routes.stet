@@ -20,10 +20,16 @@ pub spec fn can_reach(map: Keymap, origin: Size, end: Size) -> Bool {
   any walk: [Move] { leads(map, walk, origin, end) }
 }
 
+pub spec fn runs_nothing(map: Keymap, walk: [Move]) -> Bool {
+  every move in walk {
+    map.bindings.get(move.binding) is some(own) and own.action is :enter(_)
+  }
+}
+
 // `found` leads there, or else it's none and nothing does.
 pub spec fn is_way(map: Keymap, origin: Size, end: Size, found: Route?) -> Bool {
   if found is some(route) {
-    route.end == end and leads(map, route.moves, origin, end)
+    route.end == end and leads(map, route.moves, origin, end) and runs_nothing(map, route.moves)
   } else {
     not can_reach(map, origin, end)
   }

@@ -1,7 +1,7 @@
 // Whether each mode and command can be reached from the start, and whether there's a way back.
 import ./chords { Presses }
 import ./keymap { Keymap, start }
-import ./routes { Route, can_reach, easiest, is_way, leads, routes_from }
+import ./routes { Route, can_reach, easiest, is_way, leads, routes_from, runs_nothing }
 import ./winners { Move, are_all_moves, find_moves, fires }
 
 pub type Access = open(way_in: Route, way_back: Route) | trap(way_in: Route) | unreachable
@@ -45,6 +45,7 @@ spec fn runs(map: Keymap, route: Route, command: Size) -> Bool {
   leads(map, route.moves, start, route.end)
     and route.moves.last() is some(last)
     and map.bindings[last.binding].action == :run(command)
+    and runs_nothing(map, route.moves[..route.moves.size - 1])
 }
 
 pub spec fn can_run_in(map: Keymap, mode: Size, command: Size) -> Bool {

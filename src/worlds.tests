@@ -76,15 +76,19 @@ pub fn try_everything(source: Str) -> List<Trial> {
   trials
 }
 
+pub fn heard_chord(words: Str) -> Chord {
+  var down: u64 = if words.starts_with("space") { 256 } else { 0 }
+  for dot in words.words().filter_map(word => word.to_int()) { down += u64(2).pow(dot - 1) }
+  down
+}
+
 // Presses the chords that a listener would hear in `keys`, and expects the old lookup to enter just
 // the modes that they mention, and to reach `goal` on the last chord.
 pub fn follow(old_table: OldTable, mode: Size, keys: Str, goal: Str) {
   var presses = List<Chord>(), promised = List<Text>()
   for step in "{keys} to {goal}".split_text(", then ") {
     (chord, effect) = step.cut_text(" to ")
-    var down: u64 = if chord.starts_with("space") { 256 } else { 0 }
-    for dot in chord.words().filter_map(word => word.to_int()) { down += u64(2).pow(dot - 1) }
-    presses.push(down)
+    presses.push(heard_chord(chord))
     promised.push(effect else "start a sequence")
   }
 
