@@ -24,6 +24,9 @@ spec fn Directions.was_replayed(self) -> Bool {
 pub fn Directions.for_moves(map: Keymap, old_table: OldTable, moves: [Move]) -> Directions {
   require moves.size > 0
   claim if succeeds { result.was_replayed() and result.mode == moves[0].mode }
+  claim if succeeds {
+    result.answers.last() == answer_of(map, moves[moves.size - 1].binding)
+  }
 
   var presses = List<Chord>(), expected = List<Answer>()
   for move in moves {

@@ -13,7 +13,7 @@ import ./legacy { Legacy, OldTable }
 import ./reader
 import ./reference
 import ./speech { Line }
-import ./truth { are_all_conflicts, has_conflict }
+import ./truth { are_all_conflicts, has_conflict, is_reference }
 
 type Command =
   | reference(file: cli.File)
@@ -60,6 +60,14 @@ fn load(file: cli.File) -> (keymap.Keymap, OldTable) {
   (map, old_table)
 }
 
+fn list_reference(map: keymap.Keymap, old_table: OldTable) {
+  claim if succeeds {
+    any lines: [Line] { is_reference(map, lines) and has_printed(lines) }
+  }
+
+  speak(reference.reference(map, old_table))
+}
+
 fn list_conflicts(map: keymap.Keymap, old_table: OldTable) -> u8 {
   claim if succeeds {
     any report: conflicts.Report, lines: [Line] {
@@ -104,7 +112,7 @@ fn carry_out(command: Command) -> u8 {
   match command {
     :reference(file) => {
       (map, old_table) = load(file)
-      speak(reference.reference(map, old_table))
+      list_reference(map, old_table)
       0
     }
     :conflicts(file) => {

@@ -3,11 +3,15 @@ import ./directions { Directions }
 import ./keymap { Keymap, start }
 import ./legacy { OldTable }
 import ./routes { Route }
-import ./speech { Line, command_name, mode_name, spoken_list }
+import ./speech { Line, command_name, command_words, mode_name, spoken_list }
 import ./survey { Access, Standing, Survey }
-import ./truth { announces }
+import ./truth {
+  access_words, announces, describes_command, describes_mode, is_conflict, is_reference,
+}
 
 pub fn reference(map: Keymap, old_table: OldTable) -> List<Line> {
+  claim if succeeds { is_reference(map, result) }
+
   found = Survey(map)
   home = mode_name(map, start)
   var lines: List<Line> = [
@@ -15,24 +19,44 @@ pub fn reference(map: Keymap, old_table: OldTable) -> List<Line> {
   ]
   lines.push("The file has {map.commands.size.with_noun("command", "commands")}.")
   for command, standing in found.commands {
+    invariant lines.size == 2 + command
+      and every done in 0..command { describes_command(map, lines[2 + done], done) }
+
     lines.push(command_line(map, old_table, command, standing))
   }
 
   lines.push("The file has {map.modes.size.with_noun("mode", "modes")}.")
-  for mode, reach in found.modes { lines.push(mode_line(map, old_table, mode, reach)) }
+  for mode, reach in found.modes {
+    invariant lines.size == 3 + map.commands.size + mode
+    invariant every done in 0..map.commands.size { describes_command(map, lines[2 + done], done) }
+    invariant every done in 0..mode {
+      describes_mode(map, lines[3 + map.commands.size + done], done)
+    }
+
+    lines.push(mode_line(map, old_table, mode, reach))
+  }
+
   lines
 }
 
 pub fn instruction(map: Keymap, old_table: OldTable, route: Route) -> Text {
+  claim if succeeds
+      and route.moves.last() is some(last)
+      and map.bindings[last.binding].action is :run(command) {
+    result.bytes.starts_with("To run " + command_words(map, command) + ", press ")
+  }
+
   Directions.for_moves(map, old_table, route.moves).instruction()
 }
 
 pub fn command_line(map: Keymap, old_table: OldTable, command: Size, standing: Standing) -> Line {
   proved require command < map.commands.size and standing.is_true_of(map, command)
+  claim if succeeds { describes_command(map, result, command) }
   claim if succeeds and standing is not :usable(_) {
     announces(map, result, :lost_command, command)
   }
 
+  prove is_conflict(map, :lost_command, command) == (standing is not :usable(_))
   subject = "The command {command_name(map, command)}"
   match standing {
     :usable(route) => instruction(map, old_table, route)
@@ -57,6 +81,9 @@ fn owners(map: Keymap, command: Size) -> Text {
 
 // A warning comes before the keys, since a listener may press them as they're spoken.
 fn mode_line(map: Keymap, old_table: OldTable, mode: Size, reach: Access) -> Line {
+  proved require reach.is_true_of(map, mode)
+  claim if succeeds { describes_mode(map, result, mode) }
+
   layering = if map.modes[mode].beneath.first() is some(lower) {
     " lies over {mode_name(map, lower)}, and"
   } else {
@@ -74,5 +101,7 @@ fn mode_line(map: Keymap, old_table: OldTable, mode: Size, reach: Access) -> Lin
     :unreachable => "You cannot enter it."
   }
 
+  prove routes.leads(map, [], start, start)
+  prove ways.bytes.contains(access_words(map, mode))
   "The {mode_name(map, mode)}{layering} {typing} text. {ways}"
 }

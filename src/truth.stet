@@ -78,3 +78,34 @@ pub spec fn covers(map: Keymap, lines: [Line], kind: Kind, count: Int) -> Bool {
     }
   }
 }
+
+// After an opening line, the commands are counted and each has a line, and then so do the modes.
+pub spec fn is_reference(map: Keymap, lines: [Line]) -> Bool {
+  lines.size == 3 + map.commands.size + map.modes.size
+    and (every command in 0..map.commands.size {
+      describes_command(map, lines[2 + command], command)
+    })
+    and every mode in 0..map.modes.size {
+      describes_mode(map, lines[3 + map.commands.size + mode], mode)
+    }
+}
+
+pub spec fn describes_command(map: Keymap, line: [u8], command: Size) -> Bool {
+  opaque
+
+  how = "To run " + command_words(map, command) + ", press "
+  if not is_conflict(map, :lost_command, command) { return line.starts_with(how) }
+  announces(map, line, :lost_command, command) and if can_run(map, command) { line.contains(how) }
+}
+
+pub spec fn describes_mode(map: Keymap, line: [u8], mode: Size) -> Bool {
+  opaque
+
+  line.starts_with("The " + mode_words(map, mode)) and line.contains(access_words(map, mode))
+}
+
+pub spec fn access_words(map: Keymap, mode: Size) -> [u8] {
+  if mode == start { return "You start there." }
+  if not can_reach(map, start, mode) { return "You cannot enter it." }
+  if can_reach(map, mode, start) { "It has a way back." } else { "It has no way back." }
+}
