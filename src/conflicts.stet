@@ -2,11 +2,14 @@
 import ./directions { Directions }
 import ./keymap { Keymap, start }
 import ./legacy { OldTable }
-import ./losses { Loss, find_losses, has_losses_of }
+import ./losses { Loss, are_all_losses, find_losses }
 import ./reference { command_line, instruction }
 import ./speech { Line, binding_name, mode_name, spoken_list }
 import ./survey { Access, Standing, Survey, are_all_modes, is_in_use }
-import ./truth { Kind, announces, are_all_conflicts, are_conflicts, covers, is_conflict }
+import ./truth {
+  Kind, announces, announces_overlap, are_all_conflicts, are_conflicts, covers, covers_overlaps,
+  is_conflict,
+}
 import ./typing { Takeover, takeover }
 import ./winners { winner }
 
@@ -15,6 +18,7 @@ pub data Report { conflicts: List<Line>, overlaps: List<Line> }
 
 pub fn Report.new(map: Keymap, old_table: OldTable) -> Report {
   claim if succeeds { are_all_conflicts(map, result.conflicts) }
+  claim if succeeds { covers_overlaps(map, result.overlaps) }
 
   found = Survey(map)
   losses = find_losses(map, found.moves)
@@ -23,8 +27,7 @@ pub fn Report.new(map: Keymap, old_table: OldTable) -> Report {
     + lost_command_lines(map, old_table, found.commands)
     + lost_mode_lines(map, found.modes)
     + hidden_binding_lines(map, old_table, losses)
-  overlaps = losses.filter(loss => loss.extent is not :hidden)
-  Report { conflicts, overlaps: overlaps.map(loss => loss_line(map, old_table, loss)) }
+  Report { conflicts, overlaps: overlap_lines(map, old_table, losses) }
 }
 
 fn trap_lines(map: Keymap, old_table: OldTable, modes: [Access]) -> List<Line> {
@@ -101,8 +104,7 @@ fn lost_mode_lines(map: Keymap, modes: [Access]) -> List<Line> {
 }
 
 fn hidden_binding_lines(map: Keymap, old_table: OldTable, losses: [Loss]) -> List<Line> {
-  proved require every loss in losses { loss.is_true_of(map) }
-  proved require every binding in 0..map.bindings.size { has_losses_of(map, losses, binding) }
+  proved require are_all_losses(map, losses)
   claim if succeeds {
     are_conflicts(map, result) and covers(map, result, :hidden_binding, map.bindings.size)
   }
@@ -120,6 +122,26 @@ fn hidden_binding_lines(map: Keymap, old_table: OldTable, losses: [Loss]) -> Lis
       prove is_conflict(map, :hidden_binding, loss.binding)
       lines.push(loss_line(map, old_table, loss))
     }
+  }
+
+  lines
+}
+
+fn overlap_lines(map: Keymap, old_table: OldTable, losses: [Loss]) -> List<Line> {
+  proved require are_all_losses(map, losses)
+  claim if succeeds { covers_overlaps(map, result) }
+
+  var lines = List<Line>()
+  for at, loss in losses {
+    invariant every done in losses[..at] {
+      if done.extent is not :hidden {
+        any line in lines {
+          announces_overlap(map, line, done.instead.mode, done.binding)
+        }
+      }
+    }
+
+    if loss.extent is not :hidden { lines.push(loss_line(map, old_table, loss)) }
   }
 
   lines
@@ -180,8 +202,13 @@ fn takeover_line(map: Keymap, old_table: OldTable, taking: Takeover) -> Line {
 }
 
 fn loss_line(map: Keymap, old_table: OldTable, loss: Loss) -> Line {
-  claim if succeeds and loss.extent is :hidden {
-    announces(map, result, :hidden_binding, loss.binding)
+  proved require loss.is_true_of(map)
+  claim if succeeds {
+    if loss.extent is :hidden {
+      announces(map, result, :hidden_binding, loss.binding)
+    } else {
+      announces_overlap(map, result, loss.instead.mode, loss.binding)
+    }
   }
 
   mode = mode_name(map, loss.instead.mode)

@@ -32,7 +32,7 @@ spec fn takes_keys(map: Keymap, move: Move, binding: Size) -> Bool {
 
 // The keys are the binding's in its own mode, or fire it in the mode beneath, but don't fire it
 // here.
-spec fn loses(map: Keymap, mode: Size, binding: Size, presses: Presses) -> Bool {
+pub spec fn loses(map: Keymap, mode: Size, binding: Size, presses: Presses) -> Bool {
   own = map.bindings[binding]
   applies(map, mode, binding, presses)
     and is_pressable(presses, own.length)
@@ -41,10 +41,14 @@ spec fn loses(map: Keymap, mode: Size, binding: Size, presses: Presses) -> Bool 
       or (map.modes[mode].beneath.first() is some(lower) and fires(map, lower, binding, presses)))
 }
 
+pub spec fn are_all_losses(map: Keymap, losses: [Loss]) -> Bool {
+  (every loss in losses { loss.is_true_of(map) })
+    and every binding in 0..map.bindings.size { has_losses_of(map, losses, binding) }
+}
+
 pub fn find_losses(map: Keymap, moves: [Move]) -> List<Loss> {
   proved require are_all_moves(map, moves)
-  claim every loss in result { loss.is_true_of(map) }
-  claim every binding in 0..map.bindings.size { has_losses_of(map, result, binding) }
+  claim are_all_losses(map, result)
 
   firing = Set.of(moves.map(move => (move.mode, move.binding)))
   var losses = List<Loss>()
@@ -57,7 +61,7 @@ pub fn find_losses(map: Keymap, moves: [Move]) -> List<Loss> {
   losses
 }
 
-pub spec fn has_losses_of(map: Keymap, losses: [Loss], binding: Size) -> Bool {
+spec fn has_losses_of(map: Keymap, losses: [Loss], binding: Size) -> Bool {
   (if never_fires(map, binding) {
     any loss in losses { loss.binding == binding }
   })

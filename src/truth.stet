@@ -1,11 +1,13 @@
 // What is wrong with a file, and the words that have to say so, for claims. It's all worded apart
 // from the code that writes the reports, which it checks.
+import ./chords { Presses }
 import ./keymap { Keymap, start }
+import ./losses { loses }
 import ./routes { can_reach }
 import ./speech { Line, binding_words, command_words, mode_words }
 import ./survey { can_run, can_run_in, is_bound, is_bound_in_reach, is_in_reach }
 import ./typing { takes_typing }
-import ./winners { never_fires }
+import ./winners { can_fire_in, never_fires }
 
 // Each kind of conflict has a subject, which is the index of a mode, a binding or a command.
 pub type Kind = trap | takeover | lost_command | lost_mode | hidden_binding
@@ -77,6 +79,30 @@ pub spec fn covers(map: Keymap, lines: [Line], kind: Kind, count: Int) -> Bool {
       any line in lines { announces(map, line, kind, subject) }
     }
   }
+}
+
+// A binding that isn't hidden has a line for each mode in which it loses keys.
+pub spec fn covers_overlaps(map: Keymap, lines: [Line]) -> Bool {
+  every binding in 0..map.bindings.size {
+    every mode in 0..map.modes.size {
+      if not never_fires(map, binding)
+          and any presses: Presses { loses(map, mode, binding, presses) } {
+        any line in lines { announces_overlap(map, line, mode, binding) }
+      }
+    }
+  }
+}
+
+pub spec fn announces_overlap(map: Keymap, line: [u8], mode: Size, binding: Size) -> Bool {
+  opaque
+
+  fate = if can_fire_in(map, mode, binding) {
+    " loses some of its keys in "
+  } else {
+    " is overridden in "
+  }
+
+  line.starts_with(binding_words(map, binding) + fate + mode_words(map, mode))
 }
 
 // After an opening line, the commands are counted and each has a line, and then so do the modes.
