@@ -1,5 +1,8 @@
 import ./legacy { Legacy }
-import ./worlds { follow, keymap_of, random_source }
+import ./worlds {
+  Trial, between, distances, follow, heard_chord, keymap_of, number_between, random_source, too_far,
+  try_everything,
+}
 
 fn report_of(source: Str) -> Report {
   Report(keymap_of(source), OldTable.load(Legacy.pack(source)))
@@ -87,6 +90,127 @@ test "a listener who tries each example gets what's promised" (seed: u64) {
       } else {
         expect not sentence.contains("dot") and not sentence.contains("space")
       }
+    }
+  }
+}
+
+test "a binding that enters a mode can take over typing, and a silent upper mode can be a trap" {
+  expect report_of("mode a\nmode b over a silent\nbind a 1 enter b").conflicts == [
+    "The b mode has no way back to a mode. To enter b mode, press dot 1.",
+    "Binding 1, in a mode, for entering b mode, takes over ordinary typing. "
+      + "It takes 1 chord in a mode. In a mode, pressing dot 1 will enter b mode.",
+  ]
+}
+
+// A slow model of how each conflict's line begins, from trying everything on the old lookup.
+fn expected_openings(map: Keymap, trials: [Trial]) -> List<Text> {
+  chords = distances(trials, map.modes.size)
+  modes = List.filled_by(map.modes.size, mode => Size(mode))
+  reached = modes.filter(mode => chords[0][mode] < too_far)
+  traps = reached.filter(mode => chords[mode][0] == too_far)
+  in_use = reached.flat_map(mode => [mode] + map.modes[mode].beneath)
+
+  var openings =
+    traps.map(mode => "The m{mode} mode has no way back to m0 mode. To enter m{mode} mode, press ")
+  for at, binding in map.bindings {
+    if expected_takeover(map, binding) is some(extent) {
+      openings.push(
+        "{expected_subject(at, binding)} takes over ordinary typing. It takes {extent}. "
+      )
+    }
+  }
+
+  for command in 0..map.commands.size {
+    places = trials
+      .filter(
+        trial => trial.answer is :ran(firing)
+          and firing.target == "c{command}"
+          and reached.has(trial.mode)
+      )
+      .map(trial => trial.mode)
+    if places.any(mode => not traps.has(mode)) { continue }
+
+    owners = Set.of(map.bindings.filter(own => own.action == :run(command)).map(own => own.mode))
+    openings.push(
+      "The command c{command} is "
+        + if places.size > 0 {
+          "trapped in "
+        } else if owners.is_empty() {
+          "unreachable. It has no binding."
+        } else if owners.any(mode => in_use.has(mode)) {
+          "hidden. Other bindings take all of its keys."
+        } else {
+          names = spoken_list(owners.map(mode => "m{mode} mode"))
+          "unreachable. It is only bound in {names}, which you cannot enter."
+        }
+    )
+  }
+
+  for mode in modes {
+    if not in_use.has(mode) { openings.push("The m{mode} mode is unreachable.") }
+  }
+
+  for at, binding in map.bindings {
+    if trials.all(trial => trial.fired() != at) {
+      openings.push("{expected_subject(at, binding)} is hidden, and never fires. ")
+    }
+  }
+
+  openings
+}
+
+fn expected_subject(at: Size, binding: keymap.Binding) -> Text {
+  "Binding {at + 1}, in m{binding.mode} mode, for " + match binding.action {
+    :run(command) => "c{command},"
+    :enter(mode) => "entering m{mode} mode,"
+  }
+}
+
+fn expected_takeover(map: Keymap, binding: keymap.Binding) -> Text? {
+  down = binding.pattern.down & 511
+  count = List
+    .filled_by(256, at => u64(at + 1))
+    .count(chord => (chord & (down | binding.pattern.up)) == down)
+  var names = List<Text>()
+  for at, mode in map.modes {
+    if not mode.is_silent and (at == binding.mode or mode.beneath.has(binding.mode)) {
+      names.push("m{at} mode")
+    }
+  }
+
+  if count == 0 or names.is_empty() { return none }
+  "{count.with_noun("chord")} in {spoken_list(names)}"
+}
+
+test "the conflicts are those that the old lookup shows, each once and in order" (seed: u64) {
+  source = random_source(seed)
+  openings = expected_openings(keymap_of(source), try_everything(source))
+  lines = report_of(source).conflicts
+  expect lines.size == openings.size
+  for at, opening in openings { expect lines[at].first_bytes(opening.size) == opening }
+}
+
+test "a hidden binding or an overlap names the binding that wins its example, and why" (seed: u64) {
+  source = random_source(seed)
+  map = keymap_of(source)
+  old_table = OldTable.load(Legacy.pack(source))
+  report = report_of(source)
+  lines = report.conflicts.filter(line => line.contains("never fires")) + report.overlaps
+  expect lines.size == find_losses(map, winners.find_moves(map)).size
+  for line in lines {
+    presses = between(line, ", pressing ", " will ").split_text(", then ").map(heard_chord)
+    answer = old_table.replay(number_between(line, ". In m", " "), presses)[presses.size - 1]
+    :ran(firing) | :entered(firing) = answer else panic("the example fires nothing")
+    index = number_between(line, "Binding ", ",") - 1
+    (loser, rival) = (map.bindings[index], map.bindings[firing.binding])
+    expect number_between(line, ". Binding ", " wins") == firing.binding + 1
+    expect match between(line, " wins because ", ".") {
+      "it is shorter" => rival.length < loser.length
+      "its mode lies above" =>
+        rival.length == loser.length and map.modes[rival.mode].beneath.has(loser.mode)
+      "it comes first" =>
+        rival.length == loser.length and rival.mode == loser.mode and firing.binding < index
+      else => false
     }
   }
 }

@@ -1,5 +1,7 @@
 import ./legacy { Legacy }
-import ./worlds { follow, keymap_of, random_source }
+import ./worlds {
+  distances, follow, keymap_of, number_between, random_source, too_far, try_everything,
+}
 
 fn reference_of(source: Str) -> List<Line> {
   reference(keymap_of(source), OldTable.load(Legacy.pack(source)))
@@ -23,5 +25,55 @@ test "a listener who presses what's spoken gets what's promised" (seed: u64) {
       (goal, some(keys)) = sentence.cut_text(", press ") else continue
       follow(old_table, mode, keys, goal.trim_prefix("To "))
     }
+  }
+}
+
+// A line's sentences, with the number of chords in place of each sequence.
+fn outline(line: Str) -> Text {
+  line.trim_suffix(".")
+    .split_text(". ")
+    .map(sentence => {
+      (goal, some(keys)) = sentence.cut_text(", press ") else return "{sentence}."
+      "{goal}, press {keys.count(", then ") + 1}."
+    })
+    .join(" ")
+}
+
+test "a mode's line gives its layer, its typing, and the shortest ways in and back" (seed: u64) {
+  source = random_source(seed)
+  declared = source.lines().filter(line => line.starts_with("mode"))
+  chords = distances(try_everything(source), declared.size)
+  lines = reference_of(source)
+  for mode, line in lines.last_items(declared.size) {
+    var expected = "The m{mode} mode "
+    if declared[mode].words().list() is [_, _, "over", lower, ..] {
+      expected += "lies over {lower} mode, and "
+    }
+
+    expected += if declared[mode].ends_with("silent") {
+      "does not type text. "
+    } else {
+      "types text. "
+    }
+
+    way_in = "To enter m{mode} mode, press {chords[0][mode]}."
+    expected += if mode == 0 {
+      "You start there."
+    } else if chords[0][mode] == too_far {
+      "You cannot enter it."
+    } else if chords[mode][0] == too_far {
+      "It has no way back. {way_in}"
+    } else {
+      "{way_in} It has a way back. To enter m0 mode, press {chords[mode][0]}."
+    }
+
+    expect outline(line) == expected
+  }
+}
+
+test "a trapped command's warning names the mode that its keys end in" (seed: u64) {
+  for line in reference_of(random_source(seed)).filter(line => line.contains("trapped")) {
+    entered = line.split_text(" to enter ").last() else panic("a split has a part")
+    expect entered.starts_with("m{number_between(line, "trapped in m", " ")} mode")
   }
 }

@@ -1,4 +1,4 @@
-import ./worlds { Trial, keymap_of, random_source, try_everything }
+import ./worlds { distances, keymap_of, random_source, too_far, try_everything }
 
 fn bindings_of(route: Route) -> List<Size> { route.moves.map(move => move.binding) }
 
@@ -69,29 +69,6 @@ test "a command that's hidden within reach is hidden, even if it's also bound ou
     bind lost s2 run x
     """))
   expect found.commands is [:hidden]
-}
-
-const too_far = 1000
-
-// The fewest chords from each mode to each other, from the old lookup's answers alone.
-fn distances(trials: [Trial], count: Size) -> List<List<Int>> {
-  var chords =
-    List.filled_by(count, a => List.filled_by(count, b => if a == b { 0 } else { too_far }))
-  for trial in trials {
-    :entered(firing) = trial.answer else continue
-    to = firing.target[1..].to_int() else panic("modes are named m0 and so on")
-    chords[trial.mode][to] = min(chords[trial.mode][to], trial.presses.size)
-  }
-
-  for via in 0..count {
-    for a in 0..count {
-      for b in 0..count {
-        chords[a][b] = min(chords[a][b], chords[a][via] + chords[via][b])
-      }
-    }
-  }
-
-  chords
 }
 
 test "the survey agrees with trying everything on the old lookup" (seed: u64) {

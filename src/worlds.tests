@@ -76,6 +76,39 @@ pub fn try_everything(source: Str) -> List<Trial> {
   trials
 }
 
+pub const too_far = 1000
+
+// The fewest chords from each mode to each other, from the old lookup's answers alone.
+pub fn distances(trials: [Trial], count: Size) -> List<List<Int>> {
+  var chords =
+    List.filled_by(count, a => List.filled_by(count, b => if a == b { 0 } else { too_far }))
+  for trial in trials {
+    :entered(firing) = trial.answer else continue
+    to = firing.target[1..].to_int() else panic("modes are named m0 and so on")
+    chords[trial.mode][to] = min(chords[trial.mode][to], trial.presses.size)
+  }
+
+  for via in 0..count {
+    for a in 0..count {
+      for b in 0..count {
+        chords[a][b] = min(chords[a][b], chords[a][via] + chords[via][b])
+      }
+    }
+  }
+
+  chords
+}
+
+// The words after the first `before` in a line, up to the next `after`.
+pub fn between(line: Str, before: Str, after: Str) -> Text {
+  rest = line.cut_text(before).1 else panic("the line lacks the words that it should have")
+  rest.cut_text(after).0
+}
+
+pub fn number_between(line: Str, before: Str, after: Str) -> Int {
+  between(line, before, after).to_int() else panic("the line lacks a number")
+}
+
 pub fn heard_chord(words: Str) -> Chord {
   var down: u64 = if words.starts_with("space") { 256 } else { 0 }
   for dot in words.words().filter_map(word => word.to_int()) { down += u64(2).pow(dot - 1) }
