@@ -1,7 +1,8 @@
+import random
 import ./legacy { Legacy }
 import ./worlds {
-  Trial, between, distances, follow, heard_chord, keymap_of, number_between, random_source, too_far,
-  try_everything,
+  Trial, between, distances, follow, heard_chord, keymap_of, number_between, random_source,
+  source_of, too_far, try_everything, wide_keymap,
 }
 
 fn report_of(source: Str) -> Report {
@@ -78,7 +79,15 @@ test "a sequence is hidden by a shorter binding from the mode beneath" {
 }
 
 test "a listener who tries each example gets what's promised" (seed: u64) {
-  source = random_source(seed)
+  try_examples(random_source(seed))
+}
+
+test "the examples work with all nine keys, and hyphens in every name" (seed: u64) {
+  var rng = random.new(seed)
+  try_examples(source_of(wide_keymap(edit rng)))
+}
+
+fn try_examples(source: Str) {
   old_table = OldTable.load(Legacy.pack(source))
   for line in report_of(source).lines() {
     for sentence in line.trim_suffix(".").split_text(". ") {
@@ -86,7 +95,7 @@ test "a listener who tries each example gets what's promised" (seed: u64) {
         follow(old_table, 0, keys, goal.trim_prefix("To "))
       } else if sentence.cut_text(", pressing ") is (place, some(rest)) {
         (keys, some(goal)) = rest.cut_text(" will ") else panic("an example has an outcome")
-        follow(old_table, Int(place["In m".size] - '0'), keys, goal)
+        follow(old_table, number_between(place, "In m", " mode"), keys, goal)
       } else {
         expect not sentence.contains("dot") and not sentence.contains("space")
       }

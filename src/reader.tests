@@ -1,4 +1,6 @@
+import random
 import ./legacy { Legacy, OldTable, Unreadable }
+import ./worlds { source_of, wide_keymap }
 
 fn sample() -> List<u8> {
   Legacy.pack("""
@@ -30,6 +32,12 @@ test "what the old writer packs is read back" {
       },
     ],
   }
+}
+
+test "every key, mode and command is read back as it was written" (seed: u64) {
+  var rng = random.new(seed)
+  map = wide_keymap(edit rng)
+  expect read_keymap(Legacy.pack(source_of(map))) == map
 }
 
 test "damage is reported with its place" {

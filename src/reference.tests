@@ -1,6 +1,8 @@
+import random
 import ./legacy { Legacy }
 import ./worlds {
-  distances, follow, keymap_of, number_between, random_source, too_far, try_everything,
+  distances, follow, keymap_of, number_between, random_source, source_of, too_far, try_everything,
+  wide_keymap,
 }
 
 fn reference_of(source: Str) -> List<Line> {
@@ -16,12 +18,20 @@ test "a file may have nothing but a mode" {
 }
 
 test "a listener who presses what's spoken gets what's promised" (seed: u64) {
-  source = random_source(seed)
+  try_sequences(random_source(seed))
+}
+
+test "the sequences work with all nine keys, and hyphens in every name" (seed: u64) {
+  var rng = random.new(seed)
+  try_sequences(source_of(wide_keymap(edit rng)))
+}
+
+fn try_sequences(source: Str) {
   old_table = OldTable.load(Legacy.pack(source))
   for line in reference_of(source) {
     var mode = 0
     for sentence in line.trim_suffix(".").split_text(". ") {
-      if sentence == "It has a way back" { mode = Int(line["The m".size] - '0') }
+      if sentence == "It has a way back" { mode = number_between(line, "The m", " mode") }
       (goal, some(keys)) = sentence.cut_text(", press ") else continue
       follow(old_table, mode, keys, goal.trim_prefix("To "))
     }

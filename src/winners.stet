@@ -186,6 +186,12 @@ pub fn winner(map: Keymap, mode: Size, presses: Presses, length: Length) -> Move
     move.mode == mode and move.presses == presses and fires(map, mode, move.binding, presses)
   }
 
+  claim if result is none {
+    every binding, own in map.bindings {
+      own.length > length or not fires(map, mode, binding, presses)
+    }
+  }
+
   var best: Size? = none
   for at, binding in map.bindings {
     invariant if best is some(leader) {

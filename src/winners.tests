@@ -1,5 +1,6 @@
+import random
 import ./legacy { Legacy, OldTable }
-import ./worlds { keymap_of, random_source, try_everything }
+import ./worlds { keymap_of, random_keys, random_source, source_of, try_everything, wide_keymap }
 
 // The bindings that can fire, each with its chords.
 fn firing(bindings: [Str]) -> List<(Size, List<chords.Chord>)> {
@@ -35,5 +36,33 @@ test "a binding has a move exactly if the old lookup can fire it" (seed: u64) {
     length = map.bindings[move.binding].length
     answer = old_table.replay(move.mode, chords.unpack(move.presses, length))[length - 1]
     expect answer is :ran(last) | :entered(last) and last.binding == move.binding
+  }
+}
+
+// Four chords that match the pattern, or now and then miss it by a key.
+fn presses_near(edit rng: random.Rng, pattern: Pattern) -> Presses {
+  var presses: u64 = 0
+  for shift in 0..36 by 9 {
+    var chord = ((pattern.down >> shift) | (random_keys(edit rng) & ~(pattern.up >> shift))) & 511
+    if chord == 0 or rng.below(8) == 0 { chord ^= u64(1) << rng.below(9) }
+    presses |= (if chord == 0 { random_keys(edit rng) } else { chord }) << shift
+  }
+
+  presses
+}
+
+// `winner` is proved to agree with `fires`, so this tests what all the proofs take for granted.
+test "the old lookup picks the same winner with all nine keys and many layers" (seed: u64) {
+  var rng = random.new(seed)
+  map = wide_keymap(edit rng)
+  old_table = OldTable.load(Legacy.pack(source_of(map)))
+  for binding in map.bindings {
+    presses = presses_near(edit rng, binding.pattern)
+    for mode in [binding.mode, rng.below(32)] {
+      fired = old_table.replay(mode, chords.unpack(presses, 4))
+        .filter(answer => answer is not :waiting)[0]
+      expect winner(map, mode, presses, 4).map(move => move.binding)
+        == if fired is :ran(first) | :entered(first) { first.binding } else { none }
+    }
   }
 }

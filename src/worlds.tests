@@ -1,7 +1,7 @@
-// Small generated binding files, and what the old lookup does when every chord is tried on them.
+// Generated binding files, and what the old lookup does when every chord is tried on them.
 import random
-import ./chords { Chord }
-import ./keymap { Keymap }
+import ./chords { Chord, Pattern }
+import ./keymap { Action, Binding, Keymap, Mode, Name }
 import ./legacy { Answer, Legacy, OldTable }
 import ./reader
 
@@ -44,6 +44,74 @@ pub fn random_source(seed: u64) -> Text {
       source += " enter m{rng.below(mode_count)}\n"
     } else {
       source += " run c{rng.below(5)}\n"
+    }
+  }
+
+  source
+}
+
+// A file that's too large to try everything on. It has all nine keys, all 32 modes, hyphens in its
+// names, and commands whose numbers need two bytes.
+pub fn wide_keymap(edit rng: random.Rng) -> Keymap {
+  var modes = List<Mode>()
+  for at in 0..32 {
+    var beneath = List<Size>()
+    if at > 0 and rng.below(8) > 0 {
+      lower = max(at - 1 - rng.below(2), 0)
+      beneath = [Size(lower)] + modes[lower].beneath
+    }
+
+    modes.push(Mode { name: "m-{at}", beneath, is_silent: rng.below(3) == 0 })
+  }
+
+  // Bindings collide because their chords are made from just these.
+  common = List.filled_by(3, _ => random_keys(edit rng))
+  var bindings = List<Binding>()
+  for _ in 0..64 {
+    length = 1 + rng.below(4)
+    var down: u64 = 0, up: u64 = 0
+    for step in 0..length {
+      chord = common[rng.below(3)]
+      wild = random_keys(edit rng) & random_keys(edit rng)
+      down |= (chord & ~wild) << (9 * step)
+      up |= (511 & ~chord & ~wild) << (9 * step)
+    }
+
+    action: Action = if rng.below(2) == 0 { :enter(rng.below(32)) } else { :run(rng.below(300)) }
+    bindings.push(Binding {
+      mode: rng.below(1 + rng.below(32)),
+      length,
+      pattern: Pattern { down, up },
+      action,
+    })
+  }
+
+  Keymap { modes, commands: List.filled_by(300, at => Name("c-{at}")), bindings }
+}
+
+pub fn random_keys(edit rng: random.Rng) -> u64 { u64(1 + rng.below(511)) }
+
+pub fn source_of(map: Keymap) -> Text {
+  var source = ""
+  for mode in map.modes {
+    source += "mode {mode.name}"
+    if mode.beneath.first() is some(lower) { source += " over {map.modes[lower].name}" }
+    source += if mode.is_silent { " silent\n" } else { "\n" }
+  }
+
+  for name in map.commands { source += "command {name}\n" }
+  for binding in map.bindings {
+    source += "bind {map.modes[binding.mode].name}"
+    for bit in 0..9 * binding.length {
+      key = if bit % 9 == 8 { "s" } else { "{bit % 9 + 1}" }
+      if bit % 9 == 0 { source += " " }
+      if ((binding.pattern.up >> bit) & 1) == 1 { continue }
+      source += if ((binding.pattern.down >> bit) & 1) == 1 { key } else { "{key}?" }
+    }
+
+    source += match binding.action {
+      :run(command) => " run {map.commands[command]}\n"
+      :enter(mode) => " enter {map.modes[mode].name}\n"
     }
   }
 
@@ -106,7 +174,7 @@ pub fn between(line: Str, before: Str, after: Str) -> Text {
 }
 
 pub fn number_between(line: Str, before: Str, after: Str) -> Int {
-  between(line, before, after).to_int() else panic("the line lacks a number")
+  between(line, before, after).trim().to_int() else panic("the line lacks a number")
 }
 
 pub fn heard_chord(words: Str) -> Chord {
@@ -126,8 +194,8 @@ pub fn follow(old_table: OldTable, mode: Size, keys: Str, goal: Str) {
   }
 
   expect promised == old_table.replay(mode, presses).map(answer => match answer {
-    :ran(firing) => "run {firing.target}"
-    :entered(firing) => "enter {firing.target} mode"
+    :ran(firing) => "run {firing.target.replace("-", " ")}"
+    :entered(firing) => "enter {firing.target.replace("-", " ")} mode"
     :waiting => "start a sequence"
     :typed | :ignored => "{answer}"
   })
