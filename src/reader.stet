@@ -1,6 +1,6 @@
 // Reads the packed file that FORMAT.md describes, in place of legacy/reader.c.
 import cursor { Cursor }
-import ./chords { Pattern, all_keys, key_count }
+import ./chords { Pattern, all_keys, is_pressable, key_count }
 import ./keymap { Action, Binding, Keymap, Mode, Name }
 
 const magic = "BKB1"
@@ -25,6 +25,8 @@ pub table Problem | message: Str {
 pub data Damage { offset: Size, problem: Problem }
 
 pub fn read_keymap(packed: [u8]) -> Keymap {
+  claim never panics
+
   if not packed.starts_with(magic) { fail Damage { offset: 0, problem: :wrong_kind } }
 
   var input = cursor.new(packed)
@@ -82,6 +84,14 @@ fn read_mode(edit input: Cursor, earlier: [Mode]) -> Mode {
 }
 
 fn read_binding(edit input: Cursor, mode_count: Size, command_count: Size) -> Binding {
+  claim never panics
+  claim if succeeds {
+    result.mode < mode_count and match result.action {
+      :run(command) => command < command_count
+      :enter(mode) => mode < mode_count
+    }
+  }
+
   offset = input.position()
   head = Int(input.u8())
   target = input.le16()
@@ -96,6 +106,9 @@ fn read_binding(edit input: Cursor, mode_count: Size, command_count: Size) -> Bi
 
   var down: u64 = 0, up: u64 = 0
   for step in 0..length {
+    invariant (down & up) == 0 and ((down | up) >> (step * key_count)) == 0
+    invariant is_pressable(~up, 4)
+
     chord = read_chord(edit input)
     down |= chord.down << (step * key_count)
     up |= chord.up << (step * key_count)
@@ -106,6 +119,8 @@ fn read_binding(edit input: Cursor, mode_count: Size, command_count: Size) -> Bi
 }
 
 fn read_chord(edit input: Cursor) -> Pattern {
+  claim if succeeds { result.down <= all_keys and result.up < all_keys }
+
   offset = input.position()
   bits = u64(input.le24())
   down = bits & all_keys

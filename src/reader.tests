@@ -83,3 +83,38 @@ test "both readers agree on every change of one byte, and every cut" {
     }
   }
 }
+
+// A whole file with these counts, which the old writer would refuse to make if they're too large.
+fn file_with(modes: Size, commands: Size, bindings: Size) -> List<u8> {
+  var packed = concat(["BKB1", [u8(modes)]])
+  packed.put_le16(u16(commands))
+  packed.put_le16(u16(bindings))
+  for at in 0..modes { packed += concat([[0, 4], at.zero_pad(4)]) }
+  for at in 0..commands { packed += concat([[4], at.zero_pad(4)]) }
+  for _ in 0..bindings { packed += [0x80, 0, 0, 1, 0, 0] }
+  packed
+}
+
+test "both readers take a file with every table full" {
+  packed = file_with(32, 4096, 4096)
+  expect read_keymap(packed) succeeds
+  expect OldTable.load(packed) succeeds
+}
+
+test "both readers refuse a file with no mode, or with one entry too many" {
+  (modes, commands, bindings) = each((0, 0, 0), (33, 0, 0), (1, 4097, 0), (1, 0, 4097))
+  packed = file_with(modes, commands, bindings)
+  expect read_keymap(packed) fails Damage { offset: 4, problem: :bad_count }
+  expect OldTable.load(packed) fails Unreadable {}
+}
+
+test "both readers agree on every way to put hyphens in a short name" {
+  var names: List<Text> = [""]
+  for _ in 0..=5 {
+    for name in names {
+      expect_same_verdict(concat(["BKB1", [1, 0, 0, 0, 0], [0, u8(name.size)], name]))
+    }
+
+    names = names.flat_map(name => ["{name}a", "{name}-"])
+  }
+}
