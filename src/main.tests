@@ -1,5 +1,8 @@
 // These tests run the real main, and the real C code, on a simulated machine.
-import server/scenarios { CommandResult, read_file_bytes, run_command, write_file }
+import server/scenarios {
+  CommandResult, check_all_or_nothing, read_file_bytes, run_command, set_disk_fault, start_command,
+  write_file,
+}
 import ./legacy { Legacy }
 
 const desk: [u8] = embed "../examples/desk.txt"
@@ -62,5 +65,48 @@ test "conflicts exits with 1 only if there are any" with scenarios {
     overlap = run_command("conflicts overlap.bkb")
     expect overlap.exit_code == 0
     expect overlap.stdout.starts_with("The file has 0 conflicts.\nThe file has 1 overlap, ")
+  })
+}
+
+test "a message can't carry color from the command line" with scenarios {
+  with_desk(() => {
+    expect run_command("reference \u{1b}[31m") == refusal(`"\x1b[31m": no such file or folder`)
+  })
+}
+
+test "pack replaces its output whole or not at all" with scenarios {
+  with_desk(() => {
+    write_file("new.txt", "mode a")
+    check_all_or_nothing("pack new.txt --out desk.bkb")
+  })
+}
+
+test "a pack that can't be saved exits with 3" with scenarios {
+  with_desk(() => {
+    write_file("new.txt", "mode a")
+    set_disk_fault(:full)
+    expect run_command("pack new.txt --out desk.bkb").exit_code == 3
+    expect read_file_bytes("desk.bkb") == Legacy.pack(desk)
+  })
+}
+
+test "a report that can't be written exits with 3" with scenarios {
+  command = each("reference", "conflicts")
+  with_desk(() => {
+    process = start_command("{command} desk.bkb", has_piped_output: true)
+    process.close_output()
+    expect process.wait_for_exit(1s) == 3
+    expect process.stderr().starts_with("chordbook: the output is incomplete")
+  })
+}
+
+test "nothing is listed if the old lookup disagrees" with scenarios {
+  command = each("reference", "conflicts")
+  with_desk(() => {
+    OldTable.replay.answer_next([:ignored])
+    expect run_command("{command} desk.bkb") == CommandResult {
+      exit_code: 4,
+      stderr: "chordbook: the old module disagrees with this program, so nothing is listed.\n",
+    }
   })
 }
