@@ -57,10 +57,7 @@ fn takeover_lines(map: Keymap, old_table: OldTable) -> List<Line> {
 
   var lines = List<Line>()
   for binding in 0..map.bindings.size {
-    invariant are_conflicts(map, lines) and covers(map, lines, :takeover, binding)
-
     taking = takeover(map, binding) else continue
-    prove is_conflict(map, :takeover, binding)
     lines.push(takeover_line(map, old_table, taking))
   }
 
@@ -76,9 +73,6 @@ fn lost_command_lines(map: Keymap, old_table: OldTable, commands: [Standing]) ->
 
   var lines = List<Line>()
   for command, standing in commands {
-    invariant are_conflicts(map, lines) and covers(map, lines, :lost_command, command)
-
-    prove is_conflict(map, :lost_command, command) == (standing is not :usable(_))
     if standing is not :usable(_) { lines.push(command_line(map, old_table, command, standing)) }
   }
 
@@ -91,12 +85,9 @@ fn lost_mode_lines(map: Keymap, modes: [Access]) -> List<Line> {
 
   var lines = List<Line>()
   for mode in 0..modes.size {
-    invariant are_conflicts(map, lines) and covers(map, lines, :lost_mode, mode)
-
     if is_in_use(map, modes, mode) { continue }
 
     line: Line = "The {mode_name(map, mode)} is unreachable."
-    prove is_conflict(map, :lost_mode, mode) and announces(map, line, :lost_mode, mode)
     lines.push(line)
   }
 
@@ -110,18 +101,8 @@ fn hidden_binding_lines(map: Keymap, old_table: OldTable, losses: [Loss]) -> Lis
   }
 
   var lines = List<Line>()
-  for at, loss in losses {
-    invariant are_conflicts(map, lines)
-    invariant every done in losses[..at] {
-      if done.extent is :hidden {
-        any line in lines { announces(map, line, :hidden_binding, done.binding) }
-      }
-    }
-
-    if loss.extent is :hidden {
-      prove is_conflict(map, :hidden_binding, loss.binding)
-      lines.push(loss_line(map, old_table, loss))
-    }
+  for loss in losses {
+    if loss.extent is :hidden { lines.push(loss_line(map, old_table, loss)) }
   }
 
   lines

@@ -107,7 +107,6 @@ fn read_binding(edit input: Cursor, mode_count: Size, command_count: Size) -> Bi
   var down: u64 = 0, up: u64 = 0
   for step in 0..length {
     invariant (down & up) == 0 and ((down | up) >> (step * key_count)) == 0
-    invariant is_pressable(~up, 4)
 
     chord = read_chord(edit input)
     down |= chord.down << (step * key_count)

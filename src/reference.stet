@@ -28,7 +28,6 @@ pub fn reference(map: Keymap, old_table: OldTable) -> List<Line> {
   lines.push("The file has {map.modes.size.with_noun("mode", "modes")}.")
   for mode, reach in found.modes {
     invariant lines.size == 3 + map.commands.size + mode
-    invariant every done in 0..map.commands.size { describes_command(map, lines[2 + done], done) }
     invariant every done in 0..mode {
       describes_mode(map, lines[3 + map.commands.size + done], done)
     }

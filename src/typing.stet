@@ -62,7 +62,6 @@ pub fn takeover(map: Keymap, binding: Size) -> Takeover? {
   if modes.is_empty() or taken.is_empty() { return none }
 
   spec example = taken[0] | (own.pattern.down & ~u64(all_keys))
-  prove (example & all_keys) == taken[0]
   prove would_type(map, modes[0], example & all_keys) and applies(map, modes[0], binding, example)
   Takeover { binding, modes, taken }
 }

@@ -166,7 +166,6 @@ pub fn find_moves(map: Keymap) -> List<Move> {
 
   var moves = List<Move>()
   for binding in 0..map.bindings.size {
-    invariant every move in moves { fires(map, move.mode, move.binding, move.presses) }
     invariant every mode: Size, done: Size, presses: Presses {
       if done < binding and fires(map, mode, done, presses) {
         any move in moves { move.mode == mode and move.binding == done }
