@@ -38,6 +38,11 @@ test "a mode that only lies beneath others is no conflict" {
   expect report.lines() == ["The file has 0 conflicts."]
 }
 
+test "a mode is in use however far it lies beneath a reachable one" {
+  source = "mode a\nmode b\nmode c over b\nmode d over c\nbind a s1 enter d\nbind b s1 enter a"
+  expect report_of(source).conflicts == []
+}
+
 fn takeovers_of(source: Str) -> List<Text> {
   report_of(source).conflicts
     .filter_map(line => line.cut_text("takes over ordinary typing. ").1.map(rest => "{rest}"))
@@ -67,6 +72,12 @@ test "two bindings that take the same chord are both reported" {
       + "In a mode, pressing dot 1 will run x.",
     "It takes 1 chord in a mode. In a mode, pressing dot 1 will run x.",
   ]
+}
+
+test "a takeover's example names an earlier binding that wins it" {
+  expect takeovers_of("mode a\ncommand x\nbind a 1 run x\nbind a 12? enter a")[1]
+    == "It takes 2 chords in a mode. Binding 1 takes the following chord too. "
+      + "In a mode, pressing dot 1 will run x."
 }
 
 test "a sequence is hidden by a shorter binding from the mode beneath" {

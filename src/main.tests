@@ -100,10 +100,16 @@ test "a report that can't be written exits with 3" with scenarios {
   })
 }
 
-test "nothing is listed if the old lookup disagrees" with scenarios {
+test "nothing is listed if the old reader or lookup disagrees" with scenarios {
   command = each("reference", "conflicts")
+  is_reader = each(true, false)
   with_desk(() => {
-    OldTable.replay.answer_next([:ignored])
+    if is_reader {
+      OldTable.load.answer_next(legacy.Unreadable {})
+    } else {
+      OldTable.replay.answer_next([:ignored])
+    }
+
     expect run_command("{command} desk.bkb") == CommandResult {
       exit_code: 4,
       stderr: "chordbook: the old module disagrees with this program, so nothing is listed.\n",
