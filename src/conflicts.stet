@@ -7,7 +7,7 @@ import ./reference { command_line, instruction }
 import ./speech { Line, binding_name, mode_name, spoken_list }
 import ./survey { Access, Standing, Survey, are_all_modes, is_in_use }
 import ./truth {
-  Kind, announces, announces_overlap, are_all_conflicts, are_conflicts, covers, covers_overlaps,
+  announces, announces_overlap, are_all_conflicts, are_conflicts, covers, covers_overlaps,
   is_conflict,
 }
 import ./typing { Takeover, takeover }
@@ -85,10 +85,7 @@ fn lost_mode_lines(map: Keymap, modes: [Access]) -> List<Line> {
 
   var lines = List<Line>()
   for mode in 0..modes.size {
-    if is_in_use(map, modes, mode) { continue }
-
-    line: Line = "The {mode_name(map, mode)} is unreachable."
-    lines.push(line)
+    if not is_in_use(map, modes, mode) { lines.push("The {mode_name(map, mode)} is unreachable.") }
   }
 
   lines

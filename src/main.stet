@@ -13,7 +13,7 @@ import ./legacy { Legacy, OldTable }
 import ./reader
 import ./reference
 import ./speech { Line }
-import ./truth { are_all_conflicts, has_conflict, is_reference }
+import ./truth { are_all_conflicts, covers_overlaps, has_conflict, is_reference }
 
 type Command =
   | reference(file: cli.File)
@@ -71,7 +71,10 @@ fn list_reference(map: keymap.Keymap, old_table: OldTable) {
 fn list_conflicts(map: keymap.Keymap, old_table: OldTable) -> u8 {
   claim if succeeds {
     any report: conflicts.Report, lines: [Line] {
-      are_all_conflicts(map, report.conflicts) and report.is_spoken_as(lines) and has_printed(lines)
+      are_all_conflicts(map, report.conflicts)
+        and covers_overlaps(map, report.overlaps)
+        and report.is_spoken_as(lines)
+        and has_printed(lines)
     }
   }
 

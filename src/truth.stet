@@ -105,7 +105,7 @@ pub spec fn announces_overlap(map: Keymap, line: [u8], mode: Size, binding: Size
   line.starts_with(binding_words(map, binding) + fate + mode_words(map, mode))
 }
 
-// After an opening line, the commands are counted and each has a line, and then so do the modes.
+// Each command has a line, after two opening lines. After one more, so does each mode.
 pub spec fn is_reference(map: Keymap, lines: [Line]) -> Bool {
   lines.size == 3 + map.commands.size + map.modes.size
     and (every command in 0..map.commands.size {
