@@ -29,6 +29,8 @@
 - A wildcard key is listed only if the binding wouldn't win without it.
 - A trap's warning is spoken before the keys that lead into it.
 - A command with no binding is called unreachable.
+- A command that can't be run is called hidden if a reachable mode has or inherits any of its
+  bindings, even if its others are in modes that can't be reached.
 - A mode that can't be entered is no conflict if it lies beneath one that can.
 - A binding that takes over typing is reported even if it's hidden, or its mode can't be reached.
 - A hidden binding or an overlap comes with one example, and the binding that wins there. Other

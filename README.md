@@ -28,32 +28,52 @@ couldn't be written, and 4 if the old module disagrees with it.
 
 ## What's proved
 
-These hold of the findings for any file, given FORMAT.md's rule for which binding wins, as `fires`
-in src/winners.stet states it.
+These hold of what's printed, for any bindings that have been read, whenever a report finishes. They
+take as given FORMAT.md's rule for which binding wins, as `fires` in src/winners.stet states it.
+src/truth.stet has the words of each line that they cover.
 
-- If any keys run a command from the start, keys that run it are found. They end in a mode with no
-  way back only if the command can't be run in a reachable mode that has one.
-- A mode is found to be a trap exactly when you can get into it and no keys lead back. Every way in
-  and way back that is found works.
-- A binding is found to take over typing exactly when its first chord matches one that would
-  otherwise type, in a mode that has the binding.
+- `conflicts` has a line for each of the following, calls nothing else a conflict, and exits with 1
+  exactly if there is one.
+  - A mode that you can get into, where no keys lead back.
+  - A binding whose first chord matches one that would otherwise type, in a mode that has it.
+  - A command that can't be run, or only in a mode with no way back. The line gives the right
+    reason: it's trapped, hidden, bound only in unreachable modes, or not bound.
+  - An unreachable mode, which you can't enter and which lies beneath none that you can.
+  - A hidden binding, which no keys fire in any mode.
+- Any other binding is listed as an overlap wherever it loses keys, in its own mode or compared with
+  the mode beneath.
+- `reference` has a line for every command. It says "To run" if any keys run it from the start, and
+  gives the same reasons as `conflicts`. Every mode's line says truly whether you can enter it, and
+  whether it has a way back.
 
-Reading the file, and putting the findings into sentences, are only tested.
+The proofs about key sequences stop before the keys are put into words.
+
+- Each sequence that's found for a command, a way in or a way back works, and runs no other command
+  on its way. A command's ends in a mode with no way back only if it can't be run in a reachable
+  mode that has one.
+- The example for a hidden binding or an overlap matches that binding, and fires another.
+
+No file makes the new reader crash. That a report always finishes isn't proved.
 
 ## What's checked on every run
 
 - The old lookup replays each listed sequence, and has to give the expected answer to every chord.
   If it doesn't, nothing is listed.
-- Each line of a report has only letters, digits, commas, periods and single spaces.
+- Each line of a report has only letters, digits, commas, periods and single spaces. The compiler
+  checks that the program's own code has no other way to standard output.
 
 ## What's only tested
 
 - That the old lookup follows that rule. Small generated files are tried on it with every
-  combination of the keys that they name, and compared with the findings.
-- That a sequence has the fewest chords, the reason given for a command that can't be run, and the
-  list of hidden bindings and overlaps.
+  combination of the keys that they name, and compared with the reports. Larger ones, with all nine
+  keys and 32 modes, are tried with a sample of keys.
+- That the new reader gives the bindings that were written, and takes the same files as the old one.
 - That the spoken words name the keys that were replayed. Tests turn them back into chords.
-- That the new reader and the old one take the same files.
+- That a sequence has the fewest chords, that conflicts come once each and in order, and that no
+  overlap is made up.
+- The rest of each line, such as which binding wins and why, how many chords a binding takes from
+  typing, and the modes that are named in a reason.
+- The command line, error messages, the other exit codes, and that `pack` is all or nothing.
 
 A file with 32 modes and 4,096 bindings usually takes 1 to 25 seconds, and much of that is in the
 old lookup. One that was made to be hard, nearly all wildcards, took about a minute.
