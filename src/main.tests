@@ -90,6 +90,13 @@ test "a pack that can't be saved exits with 3" with scenarios {
   })
 }
 
+test "a pack whose output can't even be looked at exits with 3" with scenarios {
+  with_desk(() => {
+    too_long = "a".repeat(300)
+    expect run_command("pack desk.txt --out {too_long}").exit_code == 3
+  })
+}
+
 test "a report that can't be written exits with 3" with scenarios {
   command = each("reference", "conflicts")
   with_desk(() => {
