@@ -88,6 +88,11 @@ fn list_conflicts(map: keymap.Keymap, old_table: OldTable) -> u8 {
 }
 
 fn pack(source: Path, out: Path) {
+  // The input is blamed only if it can't be read, can't be packed or would be lost.
+  claim if fails :bad_input(_) {
+    io.read failed _ or Legacy.pack failed _ or io.is_same_file returned true
+  }
+
   text = io.read(source) catch e { fail Failure.bad_input("{e}") }
   is_source = io.is_same_file(source, out) catch e { fail Failure.bad_input("{e}") }
   if is_source {
