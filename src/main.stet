@@ -94,7 +94,7 @@ fn pack(source: Path, out: Path) {
   }
 
   text = io.read(source) catch e { fail Failure.bad_input("{e}") }
-  is_source = io.is_same_file(source, out) catch e { fail Failure.bad_input("{e}") }
+  is_source = io.is_same_file(source, out) catch e { fail Failure.lost_output("{e}") }
   if is_source {
     fail Failure.bad_input("the packed file would replace its source")
   }
