@@ -39,6 +39,13 @@ test "a wrong file or command line gets one line, and the help is speakable" wit
   })
 }
 
+test "a mistyped command gets a question, with no period after it" with scenarios {
+  with_desk(() => {
+    expect run_command("referenc desk.bkb")
+      == refusal("unknown command referenc. Did you mean reference? For help, run chordbook help")
+  })
+}
+
 test "a pack that's refused changes no file" with scenarios {
   with_desk(() => {
     write_file("bad.txt", "mode a\nbind a 1 run x\n")
