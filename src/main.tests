@@ -46,6 +46,17 @@ test "a mistyped command gets a question, with no period after it" with scenario
   })
 }
 
+test "whichever letter is left out of a command line, each sentence ends once" with scenarios {
+  line = each("reference desk.bkb", "conflicts desk.bkb", "pack desk.txt --out x", "--help")
+  with_desk(() => {
+    for at in 0..line.size {
+      message = run_command(line[..at] + line[at + 1..]).stderr.replace("?", ".")
+      expect not message.contains("..")
+      expect message.count("For help") == message.count(". For help")
+    }
+  })
+}
+
 test "a pack that's refused changes no file" with scenarios {
   with_desk(() => {
     write_file("bad.txt", "mode a\nbind a 1 run x\n")
