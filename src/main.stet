@@ -108,7 +108,10 @@ fn pack(source: Path, out: Path) {
 
 fn run() -> u8 {
   command = cli.read<Command>("chordbook", prints_help: false) catch e {
-    if e.reason is not :help { fail Failure.bad_input("{e}. For help, run chordbook help") }
+    if e.reason is not :help {
+      fail Failure.bad_input(as_sentence("{e}") + " For help, run chordbook help")
+    }
+
     speak(help)
     return 0
   }
@@ -134,8 +137,12 @@ fn carry_out(command: Command) -> u8 {
   }
 }
 
+fn as_sentence(message: Str) -> Text {
+  if message.ends_with("?") { message } else { "{message}." }
+}
+
 fn complain(exit_code: u8, message: Str) -> u8 {
-  io.report(exit_code, "chordbook: {system.unquoted_line(message)}.")
+  io.report(exit_code, "chordbook: {system.unquoted_line(as_sentence(message))}")
 }
 
 fn main() -> u8 {
