@@ -35,3 +35,11 @@ test "$code" = 1
 test "$(grep -c 'has no way back to' conflicts)" = 31
 test "$(grep -c 'is trapped in' conflicts)" = $((4065 - 128))
 test "$(head -n 1 conflicts)" = 'The file has 3,999 conflicts.'
+
+# No file can be larger than that one, so one that goes on and on is refused before its end.
+code=0
+{ cat largest.bkb; head -c 100000000 /dev/zero && touch read-to-the-end; } |
+  "$PROGRAM" reference /dev/stdin 2> message || code=$?
+test "$code" = 2
+test "$(cat message)" = 'chordbook: at byte 1118249, there is more after the last binding.'
+test ! -e read-to-the-end
