@@ -36,6 +36,9 @@ const help: List<Line> = [
 // cli.read would print.
 claim never uses Stdout except [speak, cli.read]
 
+// A file is cut off as soon as it's known to be too large, so a wrong one can't fill the memory.
+claim before reader.read_keymap(packed) { packed.size <= reader.max_size + 1 }
+
 type Failure = bad_input(Text) | lost_output(Text) | disagreement
 
 spec fn has_printed(lines: [Line]) -> Bool {

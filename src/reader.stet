@@ -8,6 +8,17 @@ const max_modes = 32
 const max_commands = 4096
 const max_bindings = 4096
 
+// Sizes in bytes.
+const header_size = 9
+const max_name_size = 1 + 255
+const max_mode_size = 1 + max_name_size
+const max_binding_size = 3 + 4 * 3
+
+pub const max_size = header_size
+  + max_modes * max_mode_size
+  + max_commands * max_name_size
+  + max_bindings * max_binding_size
+
 pub table Problem | message: Str {
   wrong_kind      | "this is not a packed binding file"
   cut_short       | "the file ends too soon"
@@ -26,6 +37,7 @@ pub data Damage { offset: Size, problem: Problem }
 
 pub fn read_keymap(packed: [u8]) -> Keymap {
   claim never panics
+  claim if succeeds { packed.size <= max_size }
 
   if not packed.starts_with(magic) { fail Damage { offset: 0, problem: :wrong_kind } }
 
@@ -42,6 +54,8 @@ pub fn read_keymap(packed: [u8]) -> Keymap {
 }
 
 fn read_parts(edit input: Cursor) -> Keymap {
+  claim if succeeds { (old input).remaining() - input.remaining() <= max_size }
+
   _ = input.bytes(magic.size)
   mode_count = input.u8()
   command_count = input.le16()
@@ -53,9 +67,24 @@ fn read_parts(edit input: Cursor) -> Keymap {
   }
 
   var modes = List<Mode>(), commands = List<Name>(), bindings = List<Binding>()
-  for _ in 0..mode_count { modes.push(read_mode(edit input, modes)) }
-  for _ in 0..command_count { commands.push(read_name(edit input, commands)) }
-  for _ in 0..binding_count {
+  spec at_modes = input.remaining()
+  for done in 0..mode_count {
+    invariant at_modes - input.remaining() <= done * max_mode_size
+
+    modes.push(read_mode(edit input, modes))
+  }
+
+  spec at_commands = input.remaining()
+  for done in 0..command_count {
+    invariant at_commands - input.remaining() <= done * max_name_size
+
+    commands.push(read_name(edit input, commands))
+  }
+
+  spec at_bindings = input.remaining()
+  for done in 0..binding_count {
+    invariant at_bindings - input.remaining() <= done * max_binding_size
+
     bindings.push(read_binding(edit input, modes.size, commands.size))
   }
 
