@@ -53,8 +53,15 @@ fn speak(lines: [Line]) {
   }
 }
 
+// One byte more than a file can hold is enough for the reader to find the first damage.
+fn read_packed(path: Path) -> List<u8> {
+  var input = io.reader(path)
+  _ = input.fill(reader.max_size + 1)
+  input.buffered().first_items(reader.max_size + 1)
+}
+
 fn load(file: cli.File) -> (keymap.Keymap, OldTable) {
-  packed = io.read(file.path()) catch e { fail Failure.bad_input("{e}") }
+  packed = read_packed(file.path()) catch e { fail Failure.bad_input("{e}") }
   map = reader.read_keymap(packed) catch e {
     fail Failure.bad_input("at byte {e.offset}, {e.problem.message}")
   }
