@@ -17,6 +17,20 @@ test "a file may have nothing but a mode" {
   ]
 }
 
+test "a hidden command isn't said to have lost keys that work in a mode out of reach" {
+  lines = reference_of("""
+    mode a
+    mode lost
+    command x
+    bind a s1 enter a
+    bind a s1 run x
+    bind lost s2 run x
+    """)
+  expect lines[2]
+    == "The command x is hidden. "
+      + "Other bindings take all of its keys, except in modes that you cannot enter."
+}
+
 test "a listener who presses what's spoken gets what's promised" (seed: u64) {
   try_sequences(random_source(seed))
 }
