@@ -58,6 +58,13 @@ pub spec fn can_run(map: Keymap, command: Size) -> Bool {
   any mode: Size { can_run_in(map, mode, command) }
 }
 
+// Some keys run it in some mode, whether or not you can get there.
+pub spec fn has_keys(map: Keymap, command: Size) -> Bool {
+  any mode: Size, binding: Size, presses: Presses {
+    fires(map, mode, binding, presses) and map.bindings[binding].action == :run(command)
+  }
+}
+
 pub spec fn is_bound(map: Keymap, command: Size) -> Bool {
   any binding in map.bindings { binding.action == :run(command) }
 }

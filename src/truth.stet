@@ -5,7 +5,7 @@ import ./keymap { Keymap, start }
 import ./losses { loses }
 import ./routes { can_reach }
 import ./speech { Line, binding_words, command_words, mode_words }
-import ./survey { can_run, can_run_in, is_bound, is_bound_in_reach, is_in_reach }
+import ./survey { can_run, can_run_in, has_keys, is_bound, is_bound_in_reach, is_in_reach }
 import ./typing { takes_typing }
 import ./winners { can_fire_in, never_fires }
 
@@ -50,7 +50,14 @@ pub spec fn announces(map: Keymap, line: [u8], kind: Kind, subject: Size) -> Boo
 
 spec fn fate_words(map: Keymap, lost_command: Size) -> [u8] {
   if can_run(map, lost_command) { return " is trapped in " }
-  if is_bound_in_reach(map, lost_command) { return " is hidden." }
+  if is_bound_in_reach(map, lost_command) {
+    if has_keys(map, lost_command) {
+      return " is hidden. Other bindings take all of its keys, except in modes that you cannot enter."
+    }
+
+    return " is hidden. Other bindings take all of its keys."
+  }
+
   if is_bound(map, lost_command) { return " is unreachable. It is only bound in " }
   " is unreachable. It has no binding."
 }
