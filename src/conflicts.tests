@@ -141,13 +141,8 @@ fn expected_openings(map: Keymap, trials: [Trial]) -> List<Text> {
   }
 
   for command in 0..map.commands.size {
-    places = trials
-      .filter(
-        trial => trial.answer is :ran(firing)
-          and firing.target == "c{command}"
-          and reached.has(trial.mode)
-      )
-      .map(trial => trial.mode)
+    runs = trials.filter(trial => trial.answer is :ran(firing) and firing.target == "c{command}")
+    places = runs.map(trial => trial.mode).filter(mode => reached.has(mode))
     if places.any(mode => not traps.has(mode)) { continue }
 
     owners = Set.of(map.bindings.filter(own => own.action == :run(command)).map(own => own.mode))
@@ -158,7 +153,8 @@ fn expected_openings(map: Keymap, trials: [Trial]) -> List<Text> {
         } else if owners.is_empty() {
           "unreachable. It has no binding."
         } else if owners.any(mode => in_use.has(mode)) {
-          "hidden. Other bindings take all of its keys."
+          "hidden. Other bindings take all of its keys"
+            + if runs.is_empty() { "." } else { ", except in modes that you cannot enter." }
         } else {
           names = spoken_list(owners.map(mode => "m{mode} mode"))
           "unreachable. It is only bound in {names}, which you cannot enter."

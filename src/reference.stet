@@ -64,6 +64,10 @@ pub fn command_line(map: Keymap, old_table: OldTable, command: Size, standing: S
         + instruction(map, old_table, route)
     }
     :hidden => "{subject} is hidden. Other bindings take all of its keys."
+    :hidden_in_reach => {
+      "{subject} is hidden. "
+        + "Other bindings take all of its keys, except in modes that you cannot enter."
+    }
     :unreachable => "{subject} is unreachable. It is only bound in {owners(map, command)}, which you cannot enter."
     :unbound => "{subject} is unreachable. It has no binding."
   }

@@ -8,9 +8,10 @@ pub type Access = open(way_in: Route, way_back: Route) | trap(way_in: Route) | u
 
 pub type Standing =
   | usable(Route)
-  | trapped(Route)  // It can only be reached in modes with no way back.
-  | hidden          // A reachable mode has a binding for it, but other bindings always win.
-  | unreachable     // Only modes that can't be reached have a binding for it.
+  | trapped(Route)   // It can only be reached in modes with no way back.
+  | hidden           // A reachable mode has a binding for it, but other bindings always win.
+  | hidden_in_reach  // The same, except that it can be run in a mode that can't be reached.
+  | unreachable      // Only modes that can't be reached have a binding for it.
   | unbound
 
 pub data Survey { moves: List<Move>, modes: List<Access>, commands: List<Standing> }
@@ -34,7 +35,9 @@ pub spec fn Standing.is_true_of(self, map: Keymap, command: Size) -> Bool {
     :trapped(route) => runs(map, route, command) and every mode: Size {
       if can_run_in(map, mode, command) { not can_reach(map, mode, start) }
     }
-    :hidden => not can_run(map, command) and is_bound_in_reach(map, command)
+    :hidden => not has_keys(map, command) and is_bound_in_reach(map, command)
+    :hidden_in_reach =>
+      has_keys(map, command) and not can_run(map, command) and is_bound_in_reach(map, command)
     :unreachable =>
       not can_run(map, command) and is_bound(map, command) and not is_bound_in_reach(map, command)
     :unbound => not can_run(map, command) and not is_bound(map, command)
@@ -142,7 +145,7 @@ fn standing_of(map: Keymap, moves: [Move], modes: [Access], command: Size) -> St
     return :trapped(route)
   }
 
-  why_lost(map, modes, command)
+  why_lost(map, modes, command, not last_moves.is_empty())
 }
 
 fn Access.way_into_trap(self) -> Route? {
@@ -166,11 +169,13 @@ pub fn is_in_use(map: Keymap, modes: [Access], layer: Size) -> Bool {
   false
 }
 
-fn why_lost(map: Keymap, modes: [Access], command: Size) -> Standing {
+fn why_lost(map: Keymap, modes: [Access], command: Size, has_moves: Bool) -> Standing {
   proved require are_all_modes(map, modes) and not can_run(map, command)
+  proved require has_moves == has_keys(map, command)
   claim result.is_true_of(map, command)
 
   bindings = map.bindings.filter(binding => binding.action == :run(command))
   if bindings.is_empty() { return :unbound }
-  if bindings.any(binding => is_in_use(map, modes, binding.mode)) { :hidden } else { :unreachable }
+  if not bindings.any(binding => is_in_use(map, modes, binding.mode)) { return :unreachable }
+  if has_moves { :hidden_in_reach } else { :hidden }
 }

@@ -55,7 +55,7 @@ test "each command that can't be used has its reason" {
     bind top 1 run trapped
     bind lost 1 run far
     """))
-  expect found.commands is [:trapped(_), :hidden, :unreachable, :unbound]
+  expect found.commands is [:trapped(_), :hidden_in_reach, :unreachable, :unbound]
 }
 
 test "a command that's hidden within reach is hidden, even if it's also bound out of reach" {
@@ -68,7 +68,7 @@ test "a command that's hidden within reach is hidden, even if it's also bound ou
     bind a s1 run x
     bind lost s2 run x
     """))
-  expect found.commands is [:hidden]
+  expect found.commands is [:hidden_in_reach]
 }
 
 test "the survey agrees with trying everything on the old lookup" (seed: u64) {
@@ -100,7 +100,8 @@ test "the survey agrees with trying everything on the old lookup" (seed: u64) {
     match standing {
       :usable(route) => expect safe != [] and fewest == route.effort.0
       :trapped(route) => expect safe == [] and fewest == route.effort.0
-      :hidden | :unreachable => expect runs == [] and source.contains("run c{command}")
+      :hidden | :hidden_in_reach | :unreachable =>
+        expect runs == [] and source.contains("run c{command}")
       :unbound => expect not source.contains("run c{command}")
     }
   }
