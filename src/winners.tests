@@ -66,3 +66,22 @@ test "the old lookup picks the same winner with all nine keys and many layers" (
     }
   }
 }
+
+test "a hidden catch-all is found in time, behind bindings for its other chords" {
+  var bindings = List<Text>()
+  for chord in u64(1)..512 {
+    keys = "12345678s".char_list()
+      .filter_map(key => {
+        bit = (key.to_digit(10) else 9) - 1
+        if ((chord >> bit) & 1) == 1 { "{key}" } else { none }
+      })
+      .join("")
+    if chord % 7 == 1 {
+      bindings = ["{keys} * * *", "* {keys} * *", "* * {keys} *"] + bindings
+    }
+
+    bindings.push("* * * {keys}")
+  }
+
+  expect firing(bindings + ["* * * *"]).size == bindings.size
+}
