@@ -1,3 +1,5 @@
+import random
+
 const anything = Pattern { down: 0, up: 0 }
 
 // A pattern over five keys, so that patterns often overlap and every sequence can be tried.
@@ -18,6 +20,30 @@ test "the search agrees with trying everything" (own: (u8, u8), others: List<(u8
   } else {
     expect free == []
   }
+}
+
+// There are too many ways past the other patterns for the test to finish if each is tried.
+test "six keys that are used up are found out, whatever is avoided on the other keys" (seed: u64) {
+  var rng = random.new(seed), keys = List.filled_by(36, key => u64(1) << key)
+  rng.shuffle(edit keys)
+  var avoided = List<Pattern>()
+  for from in 0..30 by 6 {
+    avoided += combinations(keys[from..from + 6])[1..].filter(_ => rng.below(2) == 0)
+  }
+
+  used_up = combinations(keys[30..])
+  expect anything.find_outside(avoided + used_up) is none
+
+  spared = used_up[rng.below(64)]
+  expect anything.find_outside(avoided + used_up.filter(other => other != spared)) == spared.down
+}
+
+// Each way for these keys to be up or down, starting with all of them up.
+fn combinations(keys: [Presses]) -> List<Pattern> {
+  key = keys.first() else return [anything]
+  combinations(keys[1..]).flat_map(rest => {
+    [Pattern { ..rest, up: rest.up | key }, Pattern { ..rest, down: rest.down | key }]
+  })
 }
 
 test "the one free sequence of four chords is found" {
