@@ -34,6 +34,11 @@ pub fn Pattern.intersection(self, other: Pattern) -> Pattern {
   Pattern { down: @down | other.down, up: @up | other.up }
 }
 
+// Whether every sequence that matches this pattern matches `other`.
+fn Pattern.is_within(self, other: Pattern) -> Bool {
+  (other.down & ~@down) == 0 and (other.up & ~@up) == 0
+}
+
 // The keys that are wildcards here, but matter to `other`.
 fn Pattern.undecided(self, other: Pattern) -> Presses { (other.down | other.up) & ~(@down | @up) }
 
@@ -42,37 +47,67 @@ pub spec fn Pattern.is_outside(self, avoided: [Pattern], presses: Presses) -> Bo
 }
 
 // Finds a sequence that matches this pattern and none of `avoided`, with no needless key down.
-//
-// Several patterns may cover this one between them, and four chords are too many to try in turn. So
-// this settles one key at a time, as a SAT solver does, taking it from the pattern that's closest
-// to covering what's left.
 pub fn Pattern.find_outside(self, avoided: [Pattern]) -> Presses? {
   claim if result is some(found) { @is_outside(avoided, found) }
   claim if result is none {
     every presses: Presses { not @is_outside(avoided, presses) }
   }
 
+  if @search(avoided) is :found(presses) { presses } else { none }
+}
+
+// A dead end's pattern has just the keys that are to blame. Changing any other wouldn't help.
+type Outcome = found(Presses) | dead_end(Pattern)
+
+// Several patterns may cover this one between them, and four chords are too many to try in turn. So
+// this settles one key at a time, as a SAT solver does, taking it from the pattern that's closest
+// to covering what's left. It only presses a key if releasing it was to blame for a dead end.
+fn Pattern.search(self, avoided: [Pattern]) -> Outcome {
+  claim if result is :found(presses) { @is_outside(avoided, presses) }
+  claim if result is :dead_end(cause) {
+    @is_within(cause) and every presses: Presses { not cause.is_outside(avoided, presses) }
+  }
+
   near = avoided.filter(other => @overlaps(other))
-  if not near.any(other => other.matches(@down)) { return @down }
+  if not near.any(other => other.matches(@down)) { return :found(@down) }
 
   closest = near.min_by(other => @undecided(other).count_ones()) else panic("one of them matched")
   open = @undecided(closest)
-  if open == 0 { return none }
+  if open == 0 { return :dead_end(closest) }
 
   key = u64(1) << (63 - open.leading_zeros())
   released = Pattern { down: @down, up: @up | key }
   pressed = Pattern { down: @down | key, up: @up }
   prove every presses: Presses {
-    if @matches(presses) { released.matches(presses) or pressed.matches(presses) }
+    if released.matches(presses) or pressed.matches(presses) { @matches(presses) }
   }
 
   prove every presses: Presses {
-    if @is_outside(avoided, presses) {
-      released.is_outside(near, presses) or pressed.is_outside(near, presses)
-    }
+    if @is_outside(near, presses) { @is_outside(avoided, presses) }
   }
 
-  released.find_outside(near) else pressed.find_outside(near)
+  first = released.search(near)
+  :dead_end(if_released) = first else return first
+  if @is_within(if_released) { return first }
+
+  second = pressed.search(near)
+  :dead_end(if_pressed) = second else return second
+  if @is_within(if_pressed) { return second }
+
+  :dead_end(either_way(key, if_released, if_pressed))
+}
+
+// The sequences that match one pattern if the key is up, and the other if it's down.
+fn either_way(key: Presses, if_released: Pattern, if_pressed: Pattern) -> Pattern {
+  proved require key.count_ones() == 1 and ((if_released.down | if_pressed.up) & key) == 0
+  claim every presses: Presses {
+    if result.matches(presses) { if_released.matches(presses) or if_pressed.matches(presses) }
+  }
+
+  Pattern {
+    down: (if_released.down | if_pressed.down) & ~key,
+    up: (if_released.up | if_pressed.up) & ~key,
+  }
 }
 
 // Nobody can press a chord that has no keys.
