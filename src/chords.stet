@@ -63,6 +63,7 @@ type Outcome = found(Presses) | dead_end(Pattern)
 // this settles one key at a time, as a SAT solver does, taking it from the pattern that's closest
 // to covering what's left. It only presses a key if releasing it was to blame for a dead end.
 fn Pattern.search(self, avoided: [Pattern]) -> Outcome {
+  decreases ~(@down | @up)
   claim if result is :found(presses) { @is_outside(avoided, presses) }
   claim if result is :dead_end(cause) {
     @is_within(cause) and every presses: Presses { not cause.is_outside(avoided, presses) }

@@ -48,6 +48,7 @@ pub spec fn are_all_losses(map: Keymap, losses: [Loss]) -> Bool {
 
 pub fn find_losses(map: Keymap, moves: [Move]) -> List<Loss> {
   proved require are_all_moves(map, moves)
+  claim terminates
   claim are_all_losses(map, result)
 
   firing = Set.of(moves.map(move => (move.mode, move.binding)))

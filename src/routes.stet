@@ -85,6 +85,7 @@ pub fn routes_from(map: Keymap, moves: [Move], origin: Size) -> List<Route?> {
   var routes: List<Route?> = List.filled(map.modes.size, none)
   routes[origin] = Route { end: origin }
   loop {
+    decreases routes.count(found => found is none)
     invariant every end, found in routes {
       if found is not none { is_way(map, origin, end, found) }
     }

@@ -86,6 +86,7 @@ pub spec fn is_in_reach(map: Keymap, layer: Size) -> Bool {
 }
 
 pub fn Survey.new(map: Keymap) -> Survey {
+  claim terminates
   claim are_all_moves(map, result.moves)
   claim result.modes.size == map.modes.size and result.commands.size == map.commands.size
   claim every mode, reach in result.modes { reach.is_true_of(map, mode) }
