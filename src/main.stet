@@ -156,6 +156,8 @@ fn complain(exit_code: u8, message: Str) -> u8 {
 }
 
 fn main() -> u8 {
+  claim (result == 1) == (list_conflicts returned 1)
+
   run() catch failure {
     match failure {
       :bad_input(message) => complain(2, message)
