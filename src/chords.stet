@@ -18,6 +18,11 @@ pub type Presses = u64
 pub data Pattern { down: Presses, up: Presses } where (down & up) == 0
 
 pub fn Pattern.matches(self, presses: Presses) -> Bool {
+  // Most other claims call this, so it's checked against the rule for one key.
+  claim result == every key in 0..64 {
+    if ((presses >> key) & 1) == 1 { ((@up >> key) & 1) == 0 } else { ((@down >> key) & 1) == 0 }
+  }
+
   (presses & @down) == @down and (presses & @up) == 0
 }
 
