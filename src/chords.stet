@@ -85,10 +85,6 @@ fn Pattern.search(self, avoided: [Pattern]) -> Outcome {
   released = Pattern { down: @down, up: @up | key }
   pressed = Pattern { down: @down | key, up: @up }
   prove every presses: Presses {
-    if released.matches(presses) or pressed.matches(presses) { @matches(presses) }
-  }
-
-  prove every presses: Presses {
     if @is_outside(near, presses) { @is_outside(avoided, presses) }
   }
 

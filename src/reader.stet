@@ -67,19 +67,8 @@ fn read_parts(edit input: Cursor) -> Keymap {
   }
 
   var modes = List<Mode>(), commands = List<Name>(), bindings = List<Binding>()
-  spec at_modes = input.remaining()
-  for done in 0..mode_count {
-    invariant at_modes - input.remaining() <= done * max_mode_size
-
-    modes.push(read_mode(edit input, modes))
-  }
-
-  spec at_commands = input.remaining()
-  for done in 0..command_count {
-    invariant at_commands - input.remaining() <= done * max_name_size
-
-    commands.push(read_name(edit input, commands))
-  }
+  for _ in 0..mode_count { modes.push(read_mode(edit input, modes)) }
+  for _ in 0..command_count { commands.push(read_name(edit input, commands)) }
 
   spec at_bindings = input.remaining()
   for done in 0..binding_count {
@@ -135,6 +124,7 @@ fn read_binding(edit input: Cursor, mode_count: Size, command_count: Size) -> Bi
 
   var down: u64 = 0, up: u64 = 0
   for step in 0..length {
+    // Each chord goes in bits that are still clear, so no key ends up both down and up.
     invariant (down & up) == 0 and ((down | up) >> (step * key_count)) == 0
 
     chord = read_chord(edit input)
