@@ -10,6 +10,13 @@
   number of other modes.
 - "Ordinary typing" is taken to mean space alone, or any of the eight dots without space, in a
   mode that types. A silent mode has no typing to take over.
+- Should a binding be a conflict if every mode that you can enter overrides it? It's taken to be an
+  overlap, since it would fire in its own mode. A command or a way back that's lost by it is still
+  a conflict.
+- Should an example in `conflicts` repeat the warning when its keys lead into a trap? It doesn't,
+  since traps are at the top of that list, but someone who skips ahead won't hear it.
+- Should a report give up, or say that it's still working, on a file that takes minutes? It goes on
+  in silence, so that its answer is always exact. README.md has the times.
 
 ## Rules that must always hold
 
@@ -38,4 +45,5 @@
 - A binding that a higher mode overrides is an overlap. Overlaps don't change the exit code.
 - Bindings are numbered from 1 in the file's order, and a hyphen in a name is spoken as a space.
 - A damaged file is refused whole, with the place of the first damage, counting bytes from 0.
-- `pack` replaces its output all at once, and refuses to replace its source.
+- `pack` replaces its output all at once, and refuses to replace its source. It holds the whole
+  source in memory, with no limit on its size.

@@ -24,7 +24,8 @@ used, modes that can't be reached and hidden bindings, in that order. Then it li
 binding loses keys but isn't hidden. examples/ has the whole output of both.
 
 It exits with 1 if `conflicts` found any, 2 for a bad command line or input file, 3 if the output
-couldn't be written, and 4 if the old module disagrees with it.
+couldn't be written, and 4 if the old module disagrees with it. It also exits with 2 if main.foreign
+is missing.
 
 ## What's proved
 
@@ -37,7 +38,8 @@ src/truth.stet has the words of each line that they cover.
   - A mode that you can get into, where no keys lead back.
   - A binding whose first chord matches one that would otherwise type, in a mode that has it.
   - A command that can't be run, or only in a mode with no way back. The line gives the right
-    reason: it's trapped, hidden, bound only in unreachable modes, or not bound.
+    reason: it's trapped, hidden, bound only in unreachable modes, or not bound. A hidden
+    command's line says whether it still has keys in a mode that you can't enter.
   - An unreachable mode, which you can't enter and which lies beneath none that you can.
   - A hidden binding, which no keys fire in any mode.
 - Any other binding is listed as an overlap wherever it loses keys, in its own mode or compared with
@@ -53,7 +55,8 @@ The proofs about key sequences stop before the keys are put into words.
   mode that has one.
 - The example for a hidden binding or an overlap matches that binding, and fires another.
 
-No file makes the new reader crash. That a report always finishes isn't proved.
+No file makes the new reader crash. The searches for keys, routes and overlaps always come to an end,
+but no limit on their time is proved, and nothing is proved of the C code.
 
 ## What's checked on every run
 
@@ -68,12 +71,16 @@ No file makes the new reader crash. That a report always finishes isn't proved.
   combination of the keys that they name, and compared with the reports. Larger ones, with all nine
   keys and 32 modes, are tried with a sample of keys.
 - That the new reader gives the bindings that were written, and takes the same files as the old one.
-- That the spoken words name the keys that were replayed. Tests turn them back into chords.
+- That the spoken words name the keys that were replayed, and that a line has the sequence that
+  belongs there, such as the way back and not the way in. Tests turn the words back into chords.
 - That a sequence has the fewest chords, that conflicts come once each and in order, and that no
   overlap is made up.
 - The rest of each line, such as which binding wins and why, how many chords a binding takes from
   typing, and the modes that are named in a reason.
+- That a packed file that's too large is refused without being read to its end.
 - The command line, error messages, the other exit codes, and that `pack` is all or nothing.
 
 A file with 32 modes and 4,096 bindings usually takes 1 to 25 seconds, and much of that is in the
-old lookup. One that was made to be hard, nearly all wildcards, took about a minute.
+old lookup. Thousands of four-chord bindings that are nearly all wildcards can take far longer, and
+nothing is printed meanwhile. `conflicts` took two minutes on a random file of those, and hadn't
+finished after seven on one that was made to be hard.

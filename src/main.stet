@@ -36,7 +36,7 @@ const help: List<Line> = [
 // cli.read would print.
 claim never uses Stdout except [speak, cli.read]
 
-// A file is cut off as soon as it's known to be too large, so a wrong one can't fill the memory.
+// A wrong file may be larger than the memory, so the reader only gets the start of one.
 claim before reader.read_keymap(packed) { packed.size <= reader.max_size + 1 }
 
 type Failure = bad_input(Text) | lost_output(Text) | disagreement
