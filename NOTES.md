@@ -2,21 +2,10 @@
 
 ## Open questions
 
-- SPEC.md gives no file format and no old source, so both were made up here. A real file would
-  need its own reader, and its own rule for which binding wins.
-- "Layered modes" is taken to mean that a mode may lie over an earlier one, whose bindings it
-  inherits. There is no stack of modes to push and pop.
-- "A way back" is taken to mean a way to the first mode, where the keyboard starts, through any
-  number of other modes.
-- "Ordinary typing" is taken to mean space alone, or any of the eight dots without space, in a
-  mode that types. A silent mode has no typing to take over.
-- Should a binding be a conflict if every mode that you can enter overrides it? It's taken to be an
-  overlap, since it would fire in its own mode. A command or a way back that's lost by it is still
-  a conflict.
-- Should an example in `conflicts` repeat the warning when its keys lead into a trap? It doesn't,
-  since traps are at the top of that list, but someone who skips ahead won't hear it.
-- Should a report give up, or say that it's still working, on a file that takes minutes? It goes on
-  in silence, so that its answer is always exact. README.md has the times.
+- What should `what` say if its chords stop partway through a sequence, and every way to go on
+  enters a mode with no way back to mine? The mode that they stop in has a way back, or is mine, so
+  the usual warning would be false, but rule 9 calls for one. It says "These keys leave you in an
+  unfinished sequence, which has no way back to editor mode."
 
 ## Rules that must always hold
 
@@ -28,13 +17,24 @@
 4. If a binding takes a chord that I would type with, I am told.
 5. Everything makes sense read aloud, with no columns and no color.
 6. The new reader takes the files that the old one takes, and refuses the rest.
+7. From my mode, every key sequence in an answer of `how` or `what` does in the old module exactly
+   what the answer says, and nothing else.
+8. `how` says that I cannot only if no keys do it from my mode.
+9. If an answer's keys leave me unable to return to my mode, I hear so before I hear any keys.
 
 ## Other rules
 
-- A command's sequence starts in the first mode. It stays out of traps if it can, and then has the
-  fewest chords. A tie goes to the one with fewer keys, among those that were found.
+- The files, and the rule for which binding wins, are those of FORMAT.md.
+- A mode may lie over an earlier one, whose bindings it inherits. There is no stack of modes.
+- "A way back" leads to the first mode, unless another is named, through any number of other modes.
+  A trap is a mode that can be entered and has no way back to the first.
+- "Ordinary typing" is space alone, or any of the eight dots without space, in a mode that types. A
+  silent mode has no typing to take over.
+- A command's sequence in `reference` starts in the first mode. It stays out of traps if it can, and
+  then has the fewest chords. A tie goes to the one with fewer keys, among those that were found.
 - A wildcard key is listed only if the binding wouldn't win without it.
-- A trap's warning is spoken before the keys that lead into it.
+- A trap's warning is spoken before the keys that lead into it. An example in `conflicts` doesn't
+  repeat it, since traps are at the top of that list.
 - A command with no binding is called unreachable.
 - A command that can't be run is called hidden if a reachable mode has or inherits any of its
   bindings, even if its others are in modes that can't be reached.
@@ -42,8 +42,31 @@
 - A binding that takes over typing is reported even if it's hidden, or its mode can't be reached.
 - A hidden binding or an overlap comes with one example, and the binding that wins there. Other
   bindings may take its other keys.
-- A binding that a higher mode overrides is an overlap. Overlaps don't change the exit code.
+- A binding that a higher mode overrides is an overlap, even if every mode that can be entered
+  overrides it. A command or a way back that's lost by it is still a conflict. Overlaps don't change
+  the exit code.
+- On a file that takes minutes, the program goes on in silence, so that its answer is always exact.
 - Bindings are numbered from 1 in the file's order, and a hyphen in a name is spoken as a space.
 - A damaged file is refused whole, with the place of the first damage, counting bytes from 0.
 - `pack` replaces its output all at once, and refuses to replace its source. It holds the whole
   source in memory, with no limit on its size.
+
+### `how` and `what`
+
+- My mode is the one after `--from`, or else the first. Names and chords are written as in the
+  source, without wildcards.
+- An unknown name, a `--from` mode that can't be entered from the first, a bad chord or no chords is
+  refused with exit code 2 and no output. The error names every such word.
+- An answer first says if my mode is a trap, and then if its keys leave me with no way back to my
+  mode. If they end in another mode that has one, its last line gives the fewest chords from there
+  to mine, unless the keyboard is still waiting for a chord.
+- `how` prefers keys that end in my mode or where I can return to it, and then the fewest chords,
+  not counting the return. Ties and wildcards are as in `reference`.
+- If no keys do it, `how` says so and exits with 1. It adds the reference's line for a command that
+  can't be run from the first mode either. Asked for my own mode, it says that I'm already there.
+- `what` has a line for each group of chords, which ends when a binding fires, it is typed or
+  ignored, or the chords run out. The line names any binding that fired.
+- A group takes over ordinary typing if its first chord would have typed but for a binding, even if
+  the group fires nothing.
+- After a binding fires, each other binding of that mode, or one beneath it, that matches the whole
+  group or begins with it is said to lose, in the file's order.
