@@ -31,7 +31,7 @@ pub fn Report.new(map: Keymap, old_table: OldTable) -> Report {
 }
 
 fn trap_lines(map: Keymap, old_table: OldTable, modes: [Access]) -> List<Line> {
-  proved require are_all_modes(map, modes)
+  proved require are_all_modes(map, start, modes)
   claim if succeeds {
     are_conflicts(map, result) and covers(map, result, :trap, modes.size)
   }
@@ -80,7 +80,7 @@ fn lost_command_lines(map: Keymap, old_table: OldTable, commands: [Standing]) ->
 }
 
 fn lost_mode_lines(map: Keymap, modes: [Access]) -> List<Line> {
-  proved require are_all_modes(map, modes)
+  proved require are_all_modes(map, start, modes)
   claim are_conflicts(map, result) and covers(map, result, :lost_mode, modes.size)
 
   var lines = List<Line>()

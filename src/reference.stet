@@ -84,7 +84,7 @@ fn owners(map: Keymap, command: Size) -> Text {
 
 // A warning comes before the keys, since a listener may press them as they're spoken.
 fn mode_line(map: Keymap, old_table: OldTable, mode: Size, reach: Access) -> Line {
-  proved require reach.is_true_of(map, mode)
+  proved require reach.is_true_of(map, start, mode)
   claim if succeeds { describes_mode(map, result, mode) }
 
   layering = if map.modes[mode].beneath.first() is some(lower) {

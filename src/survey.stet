@@ -1,4 +1,5 @@
-// Whether each mode and command can be reached from the start, and whether there's a way back.
+// Whether each mode and command can be reached from a home mode, and whether there's a way back.
+// For a whole Survey, home is the mode that the keyboard starts in.
 import ./chords { Presses }
 import ./keymap { Keymap, start }
 import ./routes { Route, can_reach, easiest, is_way, leads, routes_from, runs_nothing }
@@ -16,23 +17,22 @@ pub type Standing =
 
 pub data Survey { moves: List<Move>, modes: List<Access>, commands: List<Standing> }
 
-pub spec fn Access.is_true_of(self, map: Keymap, mode: Size) -> Bool {
+pub spec fn Access.is_true_of(self, map: Keymap, home: Size, mode: Size) -> Bool {
   match self {
-    :open(way_in, way_back) =>
-      is_way(map, start, mode, way_in) and is_way(map, mode, start, way_back)
-    :trap(way_in) => is_way(map, start, mode, way_in) and not can_reach(map, mode, start)
-    :unreachable => not can_reach(map, start, mode)
+    :open(way_in, way_back) => is_way(map, home, mode, way_in) and is_way(map, mode, home, way_back)
+    :trap(way_in) => is_way(map, home, mode, way_in) and not can_reach(map, mode, home)
+    :unreachable => not can_reach(map, home, mode)
   }
 }
 
-pub spec fn are_all_modes(map: Keymap, modes: [Access]) -> Bool {
-  modes.size == map.modes.size and every mode, reach in modes { reach.is_true_of(map, mode) }
+pub spec fn are_all_modes(map: Keymap, home: Size, modes: [Access]) -> Bool {
+  modes.size == map.modes.size and every mode, reach in modes { reach.is_true_of(map, home, mode) }
 }
 
 pub spec fn Standing.is_true_of(self, map: Keymap, command: Size) -> Bool {
   match self {
-    :usable(route) => runs(map, route, command) and can_reach(map, route.end, start)
-    :trapped(route) => runs(map, route, command) and every mode: Size {
+    :usable(route) => runs(map, start, route, command) and can_reach(map, route.end, start)
+    :trapped(route) => runs(map, start, route, command) and every mode: Size {
       if can_run_in(map, mode, command) { not can_reach(map, mode, start) }
     }
     :hidden => not has_keys(map, command) and is_bound_in_reach(map, command)
@@ -44,15 +44,19 @@ pub spec fn Standing.is_true_of(self, map: Keymap, command: Size) -> Bool {
   }
 }
 
-spec fn runs(map: Keymap, route: Route, command: Size) -> Bool {
-  leads(map, route.moves, start, route.end)
+pub spec fn runs(map: Keymap, home: Size, route: Route, command: Size) -> Bool {
+  leads(map, route.moves, home, route.end)
     and route.moves.last() is some(last)
     and map.bindings[last.binding].action == :run(command)
     and runs_nothing(map, route.moves[..route.moves.size - 1])
 }
 
 pub spec fn can_run_in(map: Keymap, mode: Size, command: Size) -> Bool {
-  can_reach(map, start, mode) and any binding: Size, presses: Presses {
+  can_reach(map, start, mode) and has_keys_in(map, mode, command)
+}
+
+pub spec fn has_keys_in(map: Keymap, mode: Size, command: Size) -> Bool {
+  any binding: Size, presses: Presses {
     fires(map, mode, binding, presses) and map.bindings[binding].action == :run(command)
   }
 }
@@ -89,7 +93,7 @@ pub fn Survey.new(map: Keymap) -> Survey {
   claim terminates
   claim are_all_moves(map, result.moves)
   claim result.modes.size == map.modes.size and result.commands.size == map.commands.size
-  claim every mode, reach in result.modes { reach.is_true_of(map, mode) }
+  claim every mode, reach in result.modes { reach.is_true_of(map, start, mode) }
   claim every command, found in result.commands { found.is_true_of(map, command) }
 
   // Whatever has been pressed, there's a way back or there's a warning.
@@ -100,13 +104,7 @@ pub fn Survey.new(map: Keymap) -> Survey {
   }
 
   moves = find_moves(map)
-  var modes = List<Access>()
-  for mode, way_in in routes_from(map, moves, start) {
-    invariant modes.size == mode and every done, reach in modes { reach.is_true_of(map, done) }
-
-    modes.push(access(map, moves, mode, way_in))
-  }
-
+  modes = access_from(map, moves, start)
   var commands = List<Standing>()
   for command in 0..map.commands.size {
     invariant commands.size == command
@@ -118,35 +116,65 @@ pub fn Survey.new(map: Keymap) -> Survey {
   Survey { moves, modes, commands }
 }
 
-fn access(map: Keymap, moves: [Move], mode: Size, way_in: Route?) -> Access {
-  proved require are_all_moves(map, moves) and is_way(map, start, mode, way_in)
-  claim result.is_true_of(map, mode)
+pub fn access_from(map: Keymap, moves: [Move], home: Size) -> List<Access> {
+  proved require are_all_moves(map, moves) and home < map.modes.size
+  claim are_all_modes(map, home, result)
+
+  var modes = List<Access>()
+  for mode, way_in in routes_from(map, moves, home) {
+    invariant modes.size == mode
+      and every done, reach in modes { reach.is_true_of(map, home, done) }
+
+    modes.push(access(map, moves, home, mode, way_in))
+  }
+
+  modes
+}
+
+fn access(map: Keymap, moves: [Move], home: Size, mode: Size, way_in: Route?) -> Access {
+  proved require are_all_moves(map, moves) and is_way(map, home, mode, way_in)
+  claim result.is_true_of(map, home, mode)
 
   route = way_in else return :unreachable
   ways_out = routes_from(map, moves, mode)
-  if ways_out[start] is some(way_back) { :open(route, way_back) } else { :trap(route) }
+  if ways_out[home] is some(way_back) { :open(route, way_back) } else { :trap(route) }
 }
 
-fn standing_of(map: Keymap, moves: [Move], modes: [Access], command: Size) -> Standing {
-  proved require are_all_moves(map, moves) and are_all_modes(map, modes)
-  claim result.is_true_of(map, command)
+// Returns the easiest way to run the command, among those with a way back if there are any.
+pub fn way_to_run(
+  map: Keymap,
+  moves: [Move],
+  home: Size,
+  modes: [Access],
+  command: Size,
+) -> Route? {
+  proved require are_all_moves(map, moves) and are_all_modes(map, home, modes)
+  claim if result is some(route) { runs(map, home, route, command) }
+  claim every mode: Size {
+    if can_reach(map, home, mode) and has_keys_in(map, mode, command) {
+      result is some(route) and if can_reach(map, mode, home) { can_reach(map, route.end, home) }
+    }
+  }
 
   last_moves = moves.filter(move => map.bindings[move.binding].action == :run(command))
   prove every mode: Size {
-    if can_run_in(map, mode, command) {
+    if has_keys_in(map, mode, command) {
       any move in last_moves { move.mode == mode }
     }
   }
 
-  if easiest(map, modes.map(mode => mode.safe_way_in()), last_moves) is some(route) {
-    return :usable(route)
-  }
+  easiest(map, modes.map(mode => mode.safe_way_in()), last_moves)
+    else easiest(map, modes.map(mode => mode.way_into_trap()), last_moves)
+}
 
-  if easiest(map, modes.map(mode => mode.way_into_trap()), last_moves) is some(route) {
-    return :trapped(route)
-  }
+fn standing_of(map: Keymap, moves: [Move], modes: [Access], command: Size) -> Standing {
+  proved require are_all_moves(map, moves) and are_all_modes(map, start, modes)
+  claim result.is_true_of(map, command)
 
-  why_lost(map, modes, command, not last_moves.is_empty())
+  route =
+    way_to_run(map, moves, start, modes, command) else return why_lost(map, moves, modes, command)
+
+  if modes[route.end] is :trap(_) { :trapped(route) } else { :usable(route) }
 }
 
 fn Access.way_into_trap(self) -> Route? {
@@ -160,7 +188,7 @@ fn Access.safe_way_in(self) -> Route? {
 // Whether a reachable mode has this mode's bindings. A mode that's never entered may still lie
 // beneath one that is.
 pub fn is_in_use(map: Keymap, modes: [Access], layer: Size) -> Bool {
-  proved require are_all_modes(map, modes)
+  proved require are_all_modes(map, start, modes)
   claim result == is_in_reach(map, layer)
 
   for mode, reach in modes {
@@ -170,13 +198,15 @@ pub fn is_in_use(map: Keymap, modes: [Access], layer: Size) -> Bool {
   false
 }
 
-fn why_lost(map: Keymap, modes: [Access], command: Size, has_moves: Bool) -> Standing {
-  proved require are_all_modes(map, modes) and not can_run(map, command)
-  proved require has_moves == has_keys(map, command)
+fn why_lost(map: Keymap, moves: [Move], modes: [Access], command: Size) -> Standing {
+  proved require are_all_modes(map, start, modes) and not can_run(map, command)
+  proved require are_all_moves(map, moves)
   claim result.is_true_of(map, command)
 
   bindings = map.bindings.filter(binding => binding.action == :run(command))
   if bindings.is_empty() { return :unbound }
   if not bindings.any(binding => is_in_use(map, modes, binding.mode)) { return :unreachable }
+
+  has_moves = moves.any(move => map.bindings[move.binding].action == :run(command))
   if has_moves { :hidden_in_reach } else { :hidden }
 }

@@ -106,3 +106,24 @@ test "the survey agrees with trying everything on the old lookup" (seed: u64) {
     }
   }
 }
+
+test "from another home, keys with a way back to it are preferred, even inside a trap" {
+  map = keymap_of("""
+    mode a
+    mode home
+    mode near
+    mode far
+    command x
+    bind a 1 run x
+    bind a s1 enter home
+    bind home s1 enter near
+    bind home s2 1 enter far
+    bind near 1 run x
+    bind far 1 run x
+    bind far s1 enter home
+    """)
+  moves = find_moves(map)
+  modes = access_from(map, moves, 1)
+  expect modes is [:unreachable, :open(_, _), :trap(_), :open(_, _)]
+  expect way_to_run(map, moves, 1, modes, 0) is some(route) and bindings_of(route) == [3, 5]
+}
