@@ -3,7 +3,7 @@ import ./directions { Directions }
 import ./keymap { Keymap, start }
 import ./legacy { OldTable }
 import ./routes { Route }
-import ./speech { Line, command_name, command_words, mode_name, spoken_list }
+import ./speech { Line, command_name, command_words, mode_name, mode_words, spoken_list }
 import ./survey { Access, Standing, Survey }
 import ./truth {
   access_words, announces, describes_command, describes_mode, is_conflict, is_reference,
@@ -43,6 +43,12 @@ pub fn instruction(map: Keymap, old_table: OldTable, route: Route) -> Text {
       and route.moves.last() is some(last)
       and map.bindings[last.binding].action is :run(command) {
     result.bytes.starts_with("To run " + command_words(map, command) + ", press ")
+  }
+
+  claim if succeeds
+      and route.moves.last() is some(last)
+      and map.bindings[last.binding].action is :enter(mode) {
+    result.bytes.starts_with("To enter " + mode_words(map, mode) + ", press ")
   }
 
   Directions.for_moves(map, old_table, route.moves).instruction()

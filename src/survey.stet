@@ -167,7 +167,7 @@ pub fn way_to_run(
     else easiest(map, modes.map(mode => mode.way_into_trap()), last_moves)
 }
 
-fn standing_of(map: Keymap, moves: [Move], modes: [Access], command: Size) -> Standing {
+pub fn standing_of(map: Keymap, moves: [Move], modes: [Access], command: Size) -> Standing {
   proved require are_all_moves(map, moves) and are_all_modes(map, start, modes)
   claim result.is_true_of(map, command)
 

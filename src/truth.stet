@@ -1,11 +1,13 @@
-// What is wrong with a file, and the words that have to say so, for claims. It's all worded apart
-// from the code that writes the reports, which it checks.
+// What is true of a file, and the words that have to say so, for claims. It's all worded apart from
+// the code that writes the reports and answers, which it checks.
 import ./chords { Presses }
-import ./keymap { Keymap, start }
+import ./keymap { Action, Keymap, start }
 import ./losses { loses }
 import ./routes { can_reach }
 import ./speech { Line, binding_words, command_words, mode_words }
-import ./survey { can_run, can_run_in, has_keys, is_bound, is_bound_in_reach, is_in_reach }
+import ./survey {
+  can_run, can_run_in, has_keys, has_keys_in, is_bound, is_bound_in_reach, is_in_reach,
+}
 import ./typing { takes_typing }
 import ./winners { can_fire_in, never_fires }
 
@@ -141,4 +143,92 @@ pub spec fn access_words(map: Keymap, mode: Size) -> [u8] {
   if mode == start { return "You start there." }
   if not can_reach(map, start, mode) { return "You cannot enter it." }
   if can_reach(map, mode, start) { "It has a way back." } else { "It has no way back." }
+}
+
+// The lines have just the warnings that are due, then the answer, and then a way back if one is
+// due.
+pub spec fn is_framed(map: Keymap, home: Size, lines: [Line], answer: [Line], end: Size) -> Bool {
+  opaque
+
+  is_trapped = not can_reach(map, home, start)
+  is_stranded = not can_reach(map, end, home)
+  is_away = end != home and not is_stranded
+  warnings = one_if(is_trapped) + one_if(is_stranded)
+  here = mode_words(map, home)
+  there = mode_words(map, end)
+  lines.size == warnings + answer.size + one_if(is_away)
+    and (if is_trapped {
+      lines[0] == "You are in " + here + ", which has no way back."
+    })
+    and (if is_stranded {
+      lines[warnings - 1]
+        == "These keys leave you in " + there + ", which has no way back to " + here + "."
+    })
+    and lines[warnings..warnings + answer.size] == answer
+    and if is_away {
+      lines[lines.size - 1].bytes.starts_with("That leaves you in " + there + ". ")
+    }
+}
+
+spec fn one_if(condition: Bool) -> Int {
+  if condition { 1 } else { 0 }
+}
+
+// Some keys do it from `home`, and leave the keyboard in `end`.
+spec fn can_end_in(map: Keymap, home: Size, goal: Action, end: Size) -> Bool {
+  can_reach(map, home, end) and match goal {
+    :run(command) => has_keys_in(map, end, command)
+    :enter(mode) => end == mode
+  }
+}
+
+pub spec fn can_do(map: Keymap, home: Size, goal: Action) -> Bool {
+  any end: Size { can_end_in(map, home, goal, end) }
+}
+
+// It has a way back, unless no mode that would serve has one.
+pub spec fn is_best_end(map: Keymap, home: Size, goal: Action, end: Size) -> Bool {
+  can_end_in(map, home, goal, end) and every other: Size {
+    if can_end_in(map, home, goal, other) and can_reach(map, other, home) {
+      can_reach(map, end, home)
+    }
+  }
+}
+
+pub spec fn answers_how(map: Keymap, home: Size, goal: Action, lines: [Line]) -> Bool {
+  opaque
+
+  any answer: [Line], end: Size {
+    is_framed(map, home, lines, answer, end)
+      and if can_do(map, home, goal) {
+        is_best_end(map, home, goal, end)
+          and answer.size == 1
+          and offers(map, home, goal, answer[0])
+      } else {
+        end == home and denies(map, home, goal, answer)
+      }
+  }
+}
+
+spec fn offers(map: Keymap, home: Size, goal: Action, line: [u8]) -> Bool {
+  match goal {
+    :run(command) => line.starts_with("To run " + command_words(map, command) + ", press ")
+    :enter(mode) if mode == home => line == "You are already in " + mode_words(map, home) + "."
+    :enter(mode) => line.starts_with("To enter " + mode_words(map, mode) + ", press ")
+  }
+}
+
+pub spec fn denies(map: Keymap, home: Size, goal: Action, lines: [Line]) -> Bool {
+  opaque
+
+  from = " from " + mode_words(map, home) + "."
+  match goal {
+    :enter(mode) =>
+      lines.size == 1 and lines[0] == "You cannot enter " + mode_words(map, mode) + from
+    :run(command) => {
+      lines.size == 1 + one_if(not can_run(map, command))
+        and lines[0] == "You cannot run " + command_words(map, command) + from
+        and if lines.size == 2 { announces(map, lines[1], :lost_command, command) }
+    }
+  }
 }

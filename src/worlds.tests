@@ -4,6 +4,7 @@ import ./chords { Chord, Pattern }
 import ./keymap { Action, Binding, Keymap, Mode, Name }
 import ./legacy { Answer, Legacy, OldTable }
 import ./reader
+import ./speech { Line }
 
 pub fn keymap_of(source: Str) -> Keymap { reader.read_keymap(Legacy.pack(source)) }
 
@@ -199,4 +200,40 @@ pub fn follow(old_table: OldTable, mode: Size, keys: Str, goal: Str) {
     :waiting => "start a sequence"
     :typed | :ignored => "{answer}"
   })
+}
+
+// Expects the sentence to give the fewest chords from one mode to another.
+pub fn expect_way(old_table: OldTable, chords: [List<Int>], sentence: Str, from: Size, to: Size) {
+  keys = between(sentence, ", press ", ".")
+  expect sentence == "To enter m{to} mode, press {keys}."
+  expect keys.count(", then ") + 1 == chords[from][to]
+  follow(old_table, from, keys, "enter m{to} mode")
+}
+
+// A slow model of the lines around an answer whose keys lead from `home` to `end`.
+pub fn expect_frame(
+  old_table: OldTable,
+  chords: [List<Int>],
+  home: Size,
+  lines: [Line],
+  answer: [Text],
+  end: Size,
+) {
+  var expected = List<Text>()
+  if chords[home][0] == too_far {
+    expected.push("You are in m{home} mode, which has no way back.")
+  }
+
+  if chords[end][home] == too_far {
+    expected.push("These keys leave you in m{end} mode, which has no way back to m{home} mode.")
+  }
+
+  expected.extend(answer)
+  if 0 < chords[end][home] < too_far {
+    way_back = lines[lines.size - 1].cut_text(". ").1 else panic("there is no way back")
+    expect_way(old_table, chords, way_back, end, home)
+    expected.push("That leaves you in m{end} mode. {way_back}")
+  }
+
+  expect lines.join("\n") == expected.join("\n")
 }

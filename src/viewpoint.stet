@@ -1,0 +1,67 @@
+// The mode that a question is asked from, and what every answer says about getting back to it.
+import ./keymap { Keymap, start }
+import ./legacy { OldTable }
+import ./reference { instruction }
+import ./routes { Route, can_reach, is_way, routes_from }
+import ./speech { Line, mode_name }
+import ./survey { Access, access_from, are_all_modes }
+import ./truth { is_framed }
+import ./winners { Move, are_all_moves, find_moves }
+
+pub data Viewpoint { home: Size, moves: List<Move>, from_start: List<Access> }
+
+pub spec fn Viewpoint.is_true_of(self, map: Keymap) -> Bool {
+  @home < map.modes.size
+    and can_reach(map, start, @home)
+    and are_all_moves(map, @moves)
+    and are_all_modes(map, start, @from_start)
+}
+
+// Returns none if nobody can be in that mode.
+pub fn Viewpoint.in_mode(map: Keymap, home: Size) -> Viewpoint? {
+  require home < map.modes.size
+  claim (result is not none) == can_reach(map, start, home)
+  claim if result is some(view) { view.home == home and view.is_true_of(map) }
+
+  moves = find_moves(map)
+  from_start = access_from(map, moves, start)
+  if from_start[home] is :unreachable { return none }
+  Viewpoint { home, moves, from_start }
+}
+
+// Puts any warnings before an answer whose keys stop in the mode `end`, and any way back after it.
+pub fn Viewpoint.frame(
+  self,
+  map: Keymap,
+  old_table: OldTable,
+  answer: [Line],
+  end: Size,
+) -> List<Line> {
+  require end < map.modes.size
+  proved require @is_true_of(map)
+  claim if succeeds { is_framed(map, @home, result, answer, end) }
+
+  home = mode_name(map, @home)
+  there = mode_name(map, end)
+  var lines = List<Line>()
+  if @from_start[@home] is :trap(_) { lines.push("You are in {home}, which has no way back.") }
+
+  way_back = @way_back(map, end)
+  if way_back is none {
+    lines.push("These keys leave you in {there}, which has no way back to {home}.")
+  }
+
+  lines.extend(answer)
+  if end != @home and way_back is some(route) {
+    lines.push("That leaves you in {there}. {instruction(map, old_table, route)}")
+  }
+
+  lines
+}
+
+fn Viewpoint.way_back(self, map: Keymap, mode: Size) -> Route? {
+  proved require @is_true_of(map) and mode < map.modes.size
+  claim is_way(map, mode, @home, result)
+
+  routes_from(map, @moves, mode)[@home]
+}
