@@ -1,5 +1,7 @@
 // chordbook reference FILE
 // chordbook conflicts FILE
+// chordbook how FILE run COMMAND [--from MODE]
+// chordbook how FILE enter MODE [--from MODE]
 // chordbook pack SOURCE --out FILE
 //
 // Explains a packed file of braille keyboard bindings in text that can be spoken.
@@ -8,18 +10,25 @@ import io
 import system
 import ./conflicts
 import ./directions
+import ./how
 import ./keymap
 import ./legacy { Legacy, OldTable }
+import ./questions
 import ./reader
 import ./reference
 import ./speech { Line }
-import ./truth { are_all_conflicts, covers_overlaps, has_conflict, is_reference }
+import ./truth {
+  answers_how, are_all_conflicts, can_do, covers_overlaps, has_conflict, is_reference,
+}
+import ./viewpoint { Viewpoint }
 
 type Command =
   | reference(file: cli.File)
   | conflicts(file: cli.File)
+  | how(file: cli.File, QuestionOptions, questions.Goal)
   | pack(source: cli.File, PackOptions)
 
+data QuestionOptions { from: Text? }
 data PackOptions { out: cli.File }
 
 Command is cli.Cli
@@ -29,6 +38,9 @@ const help: List<Line> = [
   "Chordbook explains a packed file of braille keyboard bindings.",
   "For the keys of every command and mode, run chordbook reference, followed by the file.",
   "For what is wrong with the bindings, run chordbook conflicts, followed by the file.",
+  "For the keys of one command, run chordbook how, the file, the word run, and the command.",
+  "For the keys of one mode, run chordbook how, the file, the word enter, and the mode.",
+  "To ask how from a mode other than the first, add dash dash from, and that mode.",
   "To make a packed file, run chordbook pack, the source, dash dash out, and the new file.",
 ]
 
@@ -97,6 +109,23 @@ fn list_conflicts(map: keymap.Keymap, old_table: OldTable) -> u8 {
   if report.conflicts.is_empty() { 0 } else { 1 }
 }
 
+fn answer_how(map: keymap.Keymap, old_table: OldTable, view: Viewpoint, goal: keymap.Action) -> u8 {
+  proved require view.is_true_of(map)
+  claim if succeeds {
+    any lines: [Line] {
+      answers_how(map, view.home, goal, lines) and has_printed(lines)
+    }
+  }
+
+  claim if succeeds {
+    result == if can_do(map, view.home, goal) { 0 } else { 1 }
+  }
+
+  advice = how.how(map, old_table, view, goal)
+  speak(advice.lines)
+  if advice.is_possible { 0 } else { 1 }
+}
+
 fn pack(source: Path, out: Path) {
   // The input is blamed only if it can't be read, can't be packed or would be lost.
   claim if fails :bad_input(_) {
@@ -126,7 +155,13 @@ fn run() -> u8 {
     return 0
   }
 
-  carry_out(command) catch directions.Disagreement(_) { fail Failure.disagreement }
+  carry_out(command) catch e {
+    match e {
+      Failure(failure) => fail failure
+      directions.Disagreement(_) => fail Failure.disagreement
+      questions.Refusal(refusal) => fail Failure.bad_input(refusal.faults.join(", and "))
+    }
+  }
 }
 
 fn carry_out(command: Command) -> u8 {
@@ -139,6 +174,11 @@ fn carry_out(command: Command) -> u8 {
     :conflicts(file) => {
       (map, old_table) = load(file)
       list_conflicts(map, old_table)
+    }
+    :how(file, options, goal) => {
+      (map, old_table) = load(file)
+      (action, view) = questions.read_how(map, goal, options.from)
+      answer_how(map, old_table, view, action)
     }
     :pack(source, options) => {
       pack(source.path(), options.out.path())
@@ -156,7 +196,7 @@ fn complain(exit_code: u8, message: Str) -> u8 {
 }
 
 fn main() -> u8 {
-  claim (result == 1) == (list_conflicts returned 1)
+  claim (result == 1) == (list_conflicts returned 1 or answer_how returned 1)
 
   run() catch failure {
     match failure {

@@ -8,6 +8,9 @@ import ./legacy { Legacy }
 const desk: [u8] = embed "../examples/desk.txt"
 const desk_reference: Str = embed "../examples/desk.reference"
 const desk_conflicts: Str = embed "../examples/desk.conflicts"
+const keys: [u8] = embed "../examples/keys.txt"
+
+const reports: List<Text> = ["reference desk.bkb", "conflicts desk.bkb", "how desk.bkb run undo"]
 
 fn with_desk(scene: fn()) {
   scenarios.run(main, autostart: false, () => {
@@ -33,7 +36,7 @@ test "a wrong file or command line gets one line, and the help is speakable" wit
     expect run_command("reference text") == refusal("at byte 0, this is not a packed binding file")
     expect run_command("reference x") == refusal("\"x\": no such file or folder")
     expect run_command("") == refusal("a command is needed. For help, run chordbook help")
-    for arguments in ["help", "--help", "reference --help"] {
+    for arguments in ["help", "--help", "reference --help", "how --help"] {
       expect run_command(arguments) == CommandResult { stdout: help.join("\n") + "\n" }
     }
   })
@@ -116,9 +119,9 @@ test "a pack whose output can't even be looked at exits with 3" with scenarios {
 }
 
 test "a report that can't be written exits with 3" with scenarios {
-  command = each("reference", "conflicts")
+  command = each(reports)
   with_desk(() => {
-    process = start_command("{command} desk.bkb", has_piped_output: true)
+    process = start_command(command, has_piped_output: true)
     process.close_output()
     expect process.wait_for_exit(1s) == 3
     expect process.stderr().starts_with("chordbook: the output is incomplete")
@@ -126,7 +129,7 @@ test "a report that can't be written exits with 3" with scenarios {
 }
 
 test "nothing is listed if the old reader or lookup disagrees" with scenarios {
-  command = each("reference", "conflicts")
+  command = each(reports)
   is_reader = each(true, false)
   with_desk(() => {
     if is_reader {
@@ -135,9 +138,67 @@ test "nothing is listed if the old reader or lookup disagrees" with scenarios {
       OldTable.replay.answer_next([:ignored])
     }
 
-    expect run_command("{command} desk.bkb") == CommandResult {
+    expect run_command(command) == CommandResult {
       exit_code: 4,
       stderr: "chordbook: the old module disagrees with this program, so nothing is listed.\n",
     }
+  })
+}
+
+fn with_keys(scene: fn()) {
+  scenarios.run(main, autostart: false, () => {
+    write_file("keys.txt", keys)
+    expect run_command("pack keys.txt --out keys.bkb") == CommandResult {}
+    scene()
+  })
+}
+
+fn answer(lines: [Str], exit_code: u8 = 0) -> CommandResult {
+  CommandResult { exit_code, stdout: lines.join("\n") + "\n" }
+}
+
+test "how gives keys from my mode, with a warning before them or a way back after" with scenarios {
+  with_keys(() => {
+    expect run_command("how keys.bkb run next-line --from editor") == answer([
+      "To run next line, press space with dots 1 2 3 5 to enter review mode, then dots 1 2 3, then dot 4.",
+      "That leaves you in review mode. To enter editor mode, press space with dots 1 3 4, then dots 1 5.",
+    ])
+    expect run_command("how keys.bkb enter tables") == answer([
+      "These keys leave you in tables mode, which has no way back to typing mode.",
+      "To enter tables mode, press space with dots 1 3 4, then dots 1 5 to enter editor mode, then space with dots 2 3 4 5.",
+    ])
+    expect run_command("how keys.bkb run say-time --from editor")
+      == answer(["To run say time, press space with dots 2 3 4 5 7."])
+    expect run_command("how --from editor keys.bkb enter editor")
+      == answer(["You are already in editor mode."])
+  })
+}
+
+test "how exits with 1 if no keys do it" with scenarios {
+  with_keys(() => {
+    expect run_command("how keys.bkb run say-date --from tables") == answer(
+      [
+        "You are in tables mode, which has no way back.",
+        "You cannot run say date from tables mode.",
+        "The command say date is hidden. Other bindings take all of its keys.",
+      ],
+      exit_code: 1,
+    )
+    expect run_command("how keys.bkb enter math")
+      == answer(["You cannot enter math mode from typing mode."], exit_code: 1)
+  })
+}
+
+test "how refuses a question by naming each word at fault" with scenarios {
+  with_keys(() => {
+    expect run_command("how keys.bkb run undo --from math")
+      == refusal(`you cannot be in the mode "math", since no keys lead to it`)
+    expect run_command("how keys.bkb enter undo") == refusal(`the file has no mode "undo"`)
+    expect run_command("how keys.bkb run editor --from tool-box")
+      == refusal(`the file has no command "editor", and the file has no mode "tool-box"`)
+    expect run_command("how keys.bkb run \u{1b}[31m")
+      == refusal(`the file has no command "\x1b[31m"`)
+    expect run_command("how keys.txt run undo")
+      == refusal("at byte 0, this is not a packed binding file")
   })
 }
