@@ -150,6 +150,17 @@ pub fn unpack(presses: Presses, length: Length) -> List<Chord> {
   List.filled_by(length, step => Chord((presses >> (step * key_count)) & all_keys))
 }
 
+// Adds a chord to a sequence that has `length` of them.
+pub fn with_chord(presses: Presses, length: Length, chord: Chord) -> Presses {
+  presses | (chord << (length * key_count))
+}
+
+// The sequences that begin with these `length` chords.
+pub fn Pattern.beginning(presses: Presses, length: Length) -> Pattern {
+  keys = (u64(1) << (length * key_count)) - 1
+  Pattern { down: presses & keys, up: ~presses & keys }
+}
+
 // Whether a sequence that matches this pattern can begin with the chord.
 pub fn Pattern.begins_with(self, chord: Chord) -> Bool {
   claim every presses: Presses {

@@ -14,6 +14,12 @@ spec fn would_type(map: Keymap, mode: Size, chord: u64) -> Bool {
     and (chord == space or (chord & space) == 0)
 }
 
+pub fn types_if_unbound(map: Keymap, mode: Size, chord: Chord) -> Bool {
+  claim result == would_type(map, mode, chord)
+
+  not map.modes[mode].is_silent and chord <= space
+}
+
 pub spec fn takes_typing(map: Keymap, binding: Size) -> Bool {
   binding < map.bindings.size and any mode: Size, presses: Presses {
     would_type(map, mode, presses & all_keys) and applies(map, mode, binding, presses)

@@ -92,6 +92,23 @@ pub fn wide_keymap(edit rng: random.Rng) -> Keymap {
 
 pub fn random_keys(edit rng: random.Rng) -> u64 { u64(1 + rng.below(511)) }
 
+// The chords of a few bindings, which now and then have a wrong key or stop short.
+pub fn random_presses(edit rng: random.Rng, map: Keymap) -> List<Chord> {
+  var pressed = List<Chord>()
+  for _ in 0..1 + rng.below(5) {
+    binding = rng.choice(map.bindings) else return [Chord(random_keys(edit rng))]
+    length = if rng.below(4) == 0 { 1 + rng.below(binding.length) } else { binding.length }
+    for shift in 0..9 * length by 9 {
+      (down, up) = (binding.pattern.down >> shift, binding.pattern.up >> shift)
+      var chord = (down | (random_keys(edit rng) & ~up)) & 511
+      if rng.below(8) == 0 { chord ^= u64(1) << rng.below(9) }
+      pressed.push(Chord.of(chord) else Chord(random_keys(edit rng)))
+    }
+  }
+
+  pressed
+}
+
 pub fn source_of(map: Keymap) -> Text {
   var source = ""
   for mode in map.modes {
