@@ -1,6 +1,6 @@
 // The spoken list of conflicts, with the most serious first.
 import ./directions { Directions }
-import ./keymap { Keymap, start }
+import ./keymap { Binding, Keymap, start }
 import ./legacy { OldTable }
 import ./losses { Loss, are_all_losses, find_losses }
 import ./reference { command_line, instruction }
@@ -197,13 +197,15 @@ fn loss_line(map: Keymap, old_table: OldTable, loss: Loss) -> Line {
   }
 
   "{binding_name(map, loss.binding)} {fate}. "
-    + "Binding {loss.instead.binding + 1} wins because {why_it_wins(map, loss)}. "
+    + "{verdict(map, loss.instead.binding, loss.binding)} "
     + Directions.for_moves(map, old_table, [loss.instead]).example(map)
 }
 
-fn why_it_wins(map: Keymap, loss: Loss) -> Text {
-  loser = map.bindings[loss.binding]
-  rival = map.bindings[loss.instead.binding]
+pub fn verdict(map: Keymap, rival: Size, loser: Size) -> Text {
+  "Binding {rival + 1} wins because {why_it_wins(map.bindings[rival], map.bindings[loser])}."
+}
+
+fn why_it_wins(rival: Binding, loser: Binding) -> Text {
   if rival.length < loser.length { return "it is shorter" }
   if rival.mode != loser.mode { "its mode lies above" } else { "it comes first" }
 }

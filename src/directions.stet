@@ -1,6 +1,7 @@
 // Key sequences in words. Only this module words a chord, and only after the old lookup has
 // replayed it.
 import ./chords { Chord, space, unpack }
+import ./groups { Group }
 import ./keymap { Keymap }
 import ./legacy { Answer, Firing, OldTable }
 import ./speech { mode_name, spoken_name }
@@ -46,6 +47,38 @@ pub fn Directions.for_first_chord(old_table: OldTable, mode: Size, chord: Chord)
   replayed(old_table, mode, [chord], [:waiting])
 }
 
+// Replays groups as one sequence, from the mode of the first, and returns each one's part of it.
+pub fn Directions.for_groups(
+  map: Keymap,
+  old_table: OldTable,
+  groups: [Group],
+) -> List<Directions> {
+  require groups.size > 0
+
+  parts = groups.map(group => Directions {
+    mode: group.mode,
+    presses: unpack(group.presses, group.length),
+    answers: List.filled(group.length - 1, Answer.waiting) + [last_answer(map, group)],
+  })
+
+  _ = replayed(
+    old_table,
+    groups[0].mode,
+    parts.flat_map(part => part.presses),
+    parts.flat_map(part => part.answers),
+  )
+  parts
+}
+
+fn last_answer(map: Keymap, group: Group) -> Answer {
+  match group.ending {
+    :fired(binding) => answer_of(map, binding)
+    :typed => :typed
+    :ignored => :ignored
+    :waiting => :waiting
+  }
+}
+
 fn answer_of(map: Keymap, binding: Size) -> Answer {
   match map.bindings[binding].action {
     :run(command) => :ran(Firing { binding, target: map.commands[command] })
@@ -69,8 +102,15 @@ fn replayed(old_table: OldTable, mode: Size, presses: [Chord], expected: [Answer
 // For a listener who knows which mode to start in.
 pub fn Directions.instruction(self) -> Text { "To {@goal()}, press {@keys()}." }
 
-pub fn Directions.example(self, map: Keymap) -> Text {
-  "In {mode_name(map, @mode)}, pressing {@keys()} will {@goal()}."
+pub fn Directions.example(self, map: Keymap) -> Text { @promise(map, @goal()) }
+
+// Like an example, for chords that the listener chose, and may stop anywhere in a sequence.
+pub fn Directions.account(self, map: Keymap) -> Text {
+  @promise(map, if @answers.last() == :waiting { "wait for another chord" } else { @goal() })
+}
+
+fn Directions.promise(self, map: Keymap, effect: Str) -> Text {
+  "In {mode_name(map, @mode)}, pressing {@keys()} will {effect}."
 }
 
 fn Directions.goal(self) -> Text { spoken_answer(@answers[@answers.size - 1]) }
@@ -92,7 +132,8 @@ fn spoken_answer(answer: Answer) -> Text {
     :ran(firing) => "run {spoken_name(firing.target)}"
     :entered(firing) => "enter {spoken_name(firing.target)} mode"
     :waiting => "start a sequence"
-    :typed | :ignored => panic("only keys that a binding takes are listed")
+    :typed => "type text"
+    :ignored => "do nothing"
   }
 }
 

@@ -49,3 +49,19 @@ test "a chord isn't said to start a sequence unless the old lookup waits" {
     == "In tool box mode, pressing dots 1 2 will start a sequence."
   expect Directions.for_first_chord(old_table, 1, each(0x001, 0x101, 0x102)) fails Disagreement {}
 }
+
+test "groups are refused if the old lookup takes any of their chords another way" {
+  (before, after) = each(
+    ("run say-time", "run quit"),
+    ("enter tool-box", "enter a"),
+    ("over a", "over a silent"),
+    ("12 3", "12 34?"),
+    ("run say-time", "run say-time\nbind tool-box 1 run quit"),
+  )
+  map = keymap_of(source)
+  found = groups.find_groups(map, 0, [0x101, 1, 3, 12, 3, 4, 3])
+  expect Directions.for_groups(map, OldTable.load(Legacy.pack(source)), found).size == 5
+
+  other = OldTable.load(Legacy.pack(source.replace(before, after)))
+  expect Directions.for_groups(map, other, found) fails Disagreement {}
+}

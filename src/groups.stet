@@ -17,6 +17,11 @@ pub fn Group.mode_after(self, map: Keymap) -> Size {
   }
 }
 
+// The sequences that the group may yet become, if the lookup is waiting for more.
+pub fn Group.unfinished(self) -> Pattern? {
+  if @ending is :waiting { Pattern.beginning(@presses, @length) } else { none }
+}
+
 pub fn find_groups(map: Keymap, home: Size, pressed: [Chord]) -> List<Group> {
   var groups = List<Group>(), mode = home, done = 0
   while done < pressed.size {

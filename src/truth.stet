@@ -1,6 +1,6 @@
 // What is true of a file, and the words that have to say so, for claims. It's all worded apart from
 // the code that writes the reports and answers, which it checks.
-import ./chords { Presses }
+import ./chords { Pattern, Presses }
 import ./keymap { Action, Keymap, start }
 import ./losses { loses }
 import ./routes { can_reach }
@@ -147,12 +147,19 @@ pub spec fn access_words(map: Keymap, mode: Size) -> [u8] {
 
 // The lines have just the warnings that are due, then the answer, and then a way back if one is
 // due.
-pub spec fn is_framed(map: Keymap, home: Size, lines: [Line], answer: [Line], end: Size) -> Bool {
+pub spec fn is_framed(
+  map: Keymap,
+  home: Size,
+  lines: [Line],
+  answer: [Line],
+  end: Size,
+  unfinished: Pattern?,
+) -> Bool {
   opaque
 
   is_trapped = not can_reach(map, home, start)
   is_stranded = not can_reach(map, end, home)
-  is_away = end != home and not is_stranded
+  is_away = end != home and not is_stranded and unfinished is none
   warnings = one_if(is_trapped) + one_if(is_stranded)
   here = mode_words(map, home)
   there = mode_words(map, end)
@@ -199,7 +206,7 @@ pub spec fn answers_how(map: Keymap, home: Size, goal: Action, lines: [Line]) ->
   opaque
 
   any answer: [Line], end: Size {
-    is_framed(map, home, lines, answer, end)
+    is_framed(map, home, lines, answer, end, none)
       and if can_do(map, home, goal) {
         is_best_end(map, home, goal, end)
           and answer.size == 1

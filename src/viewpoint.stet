@@ -1,4 +1,5 @@
 // The mode that a question is asked from, and what every answer says about getting back to it.
+import ./chords { Pattern }
 import ./keymap { Keymap, start }
 import ./legacy { OldTable }
 import ./reference { instruction }
@@ -30,16 +31,18 @@ pub fn Viewpoint.in_mode(map: Keymap, home: Size) -> Viewpoint? {
 }
 
 // Puts any warnings before an answer whose keys stop in the mode `end`, and any way back after it.
+// `unfinished` is any sequence that they stop partway through.
 pub fn Viewpoint.frame(
   self,
   map: Keymap,
   old_table: OldTable,
   answer: [Line],
   end: Size,
+  unfinished: Pattern? = none,
 ) -> List<Line> {
   require end < map.modes.size
   proved require @is_true_of(map)
-  claim if succeeds { is_framed(map, @home, result, answer, end) }
+  claim if succeeds { is_framed(map, @home, result, answer, end, unfinished) }
 
   home = mode_name(map, @home)
   there = mode_name(map, end)
@@ -52,7 +55,7 @@ pub fn Viewpoint.frame(
   }
 
   lines.extend(answer)
-  if end != @home and way_back is some(route) {
+  if end != @home and unfinished is none and way_back is some(route) {
     lines.push("That leaves you in {there}. {instruction(map, old_table, route)}")
   }
 

@@ -162,6 +162,10 @@ pub fn try_everything(source: Str) -> List<Trial> {
   trials
 }
 
+pub fn mode_number(name: Str) -> Size {
+  name[1..].to_int() else panic("modes are named m0 and so on")
+}
+
 pub const too_far = 1000
 
 // The fewest chords from each mode to each other, from the old lookup's answers alone.
@@ -170,7 +174,7 @@ pub fn distances(trials: [Trial], count: Size) -> List<List<Int>> {
     List.filled_by(count, a => List.filled_by(count, b => if a == b { 0 } else { too_far }))
   for trial in trials {
     :entered(firing) = trial.answer else continue
-    to = firing.target[1..].to_int() else panic("modes are named m0 and so on")
+    to = mode_number(firing.target)
     chords[trial.mode][to] = min(chords[trial.mode][to], trial.presses.size)
   }
 
@@ -235,6 +239,7 @@ pub fn expect_frame(
   lines: [Line],
   answer: [Text],
   end: Size,
+  is_waiting: Bool = false,
 ) {
   var expected = List<Text>()
   if chords[home][0] == too_far {
@@ -246,7 +251,7 @@ pub fn expect_frame(
   }
 
   expected.extend(answer)
-  if 0 < chords[end][home] < too_far {
+  if 0 < chords[end][home] < too_far and not is_waiting {
     way_back = lines[lines.size - 1].cut_text(". ").1 else panic("there is no way back")
     expect_way(old_table, chords, way_back, end, home)
     expected.push("That leaves you in m{end} mode. {way_back}")

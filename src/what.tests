@@ -1,0 +1,96 @@
+import random
+import ./legacy { Legacy }
+import ./worlds {
+  between, distances, expect_frame, heard_chord, keymap_of, mode_number, random_presses,
+  random_source, too_far, try_everything,
+}
+
+fn ask(source: Str, home: Size, pressed: [Chord]) -> List<Line> {
+  map = keymap_of(source)
+  view = Viewpoint.in_mode(map, home) else panic("the mode can't be entered")
+  what(map, OldTable.load(Legacy.pack(source)), view, pressed)
+}
+
+test "a sequence takes over typing even if it's dropped or unfinished" {
+  expect ask("mode a\nbind a 1 2 enter a", 0, [1, 1, 256, 1]) == [
+    "In a mode, pressing dot 1, then dot 1 will do nothing. That takes over ordinary typing.",
+    "In a mode, pressing space will type text.",
+    "In a mode, pressing dot 1 will wait for another chord. That takes over ordinary typing.",
+  ]
+}
+
+test "keys that stop in a trap get the warning even if the keyboard is waiting" {
+  lines = ask("mode a\nmode b over a\nbind a s1 enter b\nbind b s2 1 enter b", 0, [257, 258])
+  expect lines[0] == "These keys leave you in b mode, which has no way back to a mode."
+}
+
+// A binding loses the keys if the old lookup, given it alone, would fire it or wait for more.
+fn expected_losers(source: Str, mode: Size, group: [Chord], fired: Size) -> List<Text> {
+  map = keymap_of(source)
+  var lines = List<Text>()
+  for at, line in source.lines().filter(line => line.starts_with("bind")) {
+    alone = OldTable.load(Legacy.pack(source.cut_text("bind").0 + line)).replay(mode, group)
+    if at == fired or alone.has(:typed) or alone.has(:ignored) { continue }
+
+    reason = if alone.last() == :waiting {
+      "it is shorter"
+    } else if line.starts_with("bind m{map.bindings[fired].mode} ") {
+      "it comes first"
+    } else {
+      "its mode lies above"
+    }
+
+    lines.push("{binding_name(map, at)} loses. Binding {fired + 1} wins because {reason}.")
+  }
+
+  lines
+}
+
+test "the whole answer is what the old lookup shows" (seed: u64) {
+  var rng = random.new(seed)
+  source = random_source(seed)
+  map = keymap_of(source)
+  old_table = OldTable.load(Legacy.pack(source))
+  unbound = OldTable.load(Legacy.pack(source.cut_text("bind").0))
+  chords = distances(try_everything(source), map.modes.size)
+  for home in 0..map.modes.size {
+    if chords[0][home] == too_far { continue }
+
+    pressed = random_presses(edit rng, map)
+    lines = ask(source, home, pressed)
+    answers = old_table.replay(home, pressed)
+    var accounts = lines.filter(line => line.starts_with("In ")), expected = List<Text>()
+    var mode = home, from = 0
+    for at, answer in answers {
+      if answer is :waiting and at + 1 < pressed.size { continue }
+
+      group = pressed[from..at + 1]
+      from = at + 1
+      keys = between(accounts.remove(0), ", pressing ", " will ")
+      expect keys.split_text(", then ").map(heard_chord) == group
+      var line = "In m{mode} mode, pressing {keys} will " + match answer {
+        :ran(firing) => "run {firing.target}."
+        :entered(firing) => "enter {firing.target} mode."
+        :typed => "type text."
+        :ignored => "do nothing."
+        :waiting => "wait for another chord."
+      }
+
+      var losers = List<Text>()
+      if answer is :ran(firing) | :entered(firing) {
+        line += " That is binding {firing.binding + 1}, in m{map.bindings[firing.binding].mode} mode."
+        losers = expected_losers(source, mode, group, firing.binding)
+      }
+
+      if unbound.replay(mode, group)[0] is :typed
+          and old_table.replay(mode, group)[0] is not :typed {
+        line += " That takes over ordinary typing."
+      }
+
+      expected += [line] + losers
+      if answer is :entered(firing) { mode = mode_number(firing.target) }
+    }
+
+    expect_frame(old_table, chords, home, lines, expected, mode, answers.last() == :waiting)
+  }
+}
