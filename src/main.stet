@@ -2,6 +2,7 @@
 // chordbook conflicts FILE
 // chordbook how FILE run COMMAND [--from MODE]
 // chordbook how FILE enter MODE [--from MODE]
+// chordbook what FILE CHORD... [--from MODE]
 // chordbook pack SOURCE --out FILE
 //
 // Explains a packed file of braille keyboard bindings in text that can be spoken.
@@ -21,11 +22,13 @@ import ./truth {
   answers_how, are_all_conflicts, can_do, covers_overlaps, has_conflict, is_reference,
 }
 import ./viewpoint { Viewpoint }
+import ./what
 
 type Command =
   | reference(file: cli.File)
   | conflicts(file: cli.File)
   | how(file: cli.File, QuestionOptions, questions.Goal)
+  | what(file: cli.File, chords: List<Text>, QuestionOptions)
   | pack(source: cli.File, PackOptions)
 
 data QuestionOptions { from: Text? }
@@ -40,7 +43,8 @@ const help: List<Line> = [
   "For what is wrong with the bindings, run chordbook conflicts, followed by the file.",
   "For the keys of one command, run chordbook how, the file, the word run, and the command.",
   "For the keys of one mode, run chordbook how, the file, the word enter, and the mode.",
-  "To ask how from a mode other than the first, add dash dash from, and that mode.",
+  "For what some keys do, run chordbook what, the file, and their chords, written as in the source.",
+  "To ask how or what from a mode other than the first, add dash dash from, and that mode.",
   "To make a packed file, run chordbook pack, the source, dash dash out, and the new file.",
 ]
 
@@ -179,6 +183,12 @@ fn carry_out(command: Command) -> u8 {
       (map, old_table) = load(file)
       (action, view) = questions.read_how(map, goal, options.from)
       answer_how(map, old_table, view, action)
+    }
+    :what(file, words, options) => {
+      (map, old_table) = load(file)
+      (pressed, view) = questions.read_what(map, words, options.from)
+      speak(what.what(map, old_table, view, pressed))
+      0
     }
     :pack(source, options) => {
       pack(source.path(), options.out.path())

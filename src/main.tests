@@ -10,7 +10,12 @@ const desk_reference: Str = embed "../examples/desk.reference"
 const desk_conflicts: Str = embed "../examples/desk.conflicts"
 const keys: [u8] = embed "../examples/keys.txt"
 
-const reports: List<Text> = ["reference desk.bkb", "conflicts desk.bkb", "how desk.bkb run undo"]
+const reports: List<Text> = [
+  "reference desk.bkb",
+  "conflicts desk.bkb",
+  "how desk.bkb run undo",
+  "what desk.bkb 1",
+]
 
 fn with_desk(scene: fn()) {
   scenarios.run(main, autostart: false, () => {
@@ -36,7 +41,7 @@ test "a wrong file or command line gets one line, and the help is speakable" wit
     expect run_command("reference text") == refusal("at byte 0, this is not a packed binding file")
     expect run_command("reference x") == refusal("\"x\": no such file or folder")
     expect run_command("") == refusal("a command is needed. For help, run chordbook help")
-    for arguments in ["help", "--help", "reference --help", "how --help"] {
+    for arguments in ["help", "--help", "reference --help", "how --help", "what --help"] {
       expect run_command(arguments) == CommandResult { stdout: help.join("\n") + "\n" }
     }
   })
@@ -200,5 +205,47 @@ test "how refuses a question by naming each word at fault" with scenarios {
       == refusal(`the file has no command "\x1b[31m"`)
     expect run_command("how keys.txt run undo")
       == refusal("at byte 0, this is not a packed binding file")
+  })
+}
+
+test "what follows chords through the modes that they enter" with scenarios {
+  with_keys(() => {
+    expect run_command("what keys.bkb 14 78 s23457 s1346 1 s1235 14 --from editor") == answer([
+      "In editor mode, pressing dots 1 4 will type text.",
+      "In editor mode, pressing dots 7 8 will run undo. That is binding 4, in typing mode. That takes over ordinary typing.",
+      "In editor mode, pressing space with dots 2 3 4 5 7 will run say time. That is binding 1, in typing mode.",
+      "Binding 2, in typing mode, for say date, loses. Binding 1 wins because it comes first.",
+      "Binding 11, in editor mode, for format file, loses. Binding 1 wins because it is shorter.",
+      "In editor mode, pressing space with dots 1 3 4 6, then dot 1 will do nothing.",
+      "In editor mode, pressing space with dots 1 2 3 5 will enter review mode. That is binding 5, in typing mode.",
+      "In review mode, pressing dots 1 4 will do nothing.",
+      "That leaves you in review mode. To enter editor mode, press space with dots 1 3 4, then dots 1 5.",
+    ])
+    expect run_command("what keys.bkb s1235 s1346") == answer([
+      "In typing mode, pressing space with dots 1 2 3 5 will enter review mode. That is binding 5, in typing mode.",
+      "In review mode, pressing space with dots 1 3 4 6 will wait for another chord.",
+    ])
+  })
+}
+
+test "what refuses a question by naming each word at fault" with scenarios {
+  with_keys(() => {
+    expect run_command("what keys.bkb --from editor") == refusal("at least one chord is needed")
+    expect run_command("what keys.bkb 1 s14? 2 9") == refusal(
+      `"s14?" is not a chord such as 14 or s14, and "9" is not a chord such as 14 or s14`
+    )
+    expect run_command("what keys.bkb 1 --from Editor") == refusal(`the file has no mode "Editor"`)
+    expect run_command("what keys.bkb 1 --from math")
+      == refusal(`you cannot be in the mode "math", since no keys lead to it`)
+  })
+}
+
+test "no answer is given if the old lookup disagrees about the way back" with scenarios {
+  command = each("how keys.bkb enter review", "what keys.bkb s1235")
+  with_keys(() => {
+    OldTable.replay.answer_next([:entered(legacy.Firing { binding: 4, target: "review" })])
+    OldTable.replay.answer_next([:ignored])
+    result = run_command(command)
+    expect result.exit_code == 4 and result.stdout == "" and OldTable.replay.calls.size == 2
   })
 }

@@ -1,4 +1,5 @@
 // Reads the words of a question. It goes on past one that's at fault, so as to name them all.
+import ./chords { Chord }
 import ./keymap { Action, Keymap, start }
 import ./viewpoint { Viewpoint }
 
@@ -13,6 +14,38 @@ pub fn read_how(map: Keymap, goal: Goal, from: Text?) -> (Action, Viewpoint) {
   found = (find_action(map, goal, edit faults), find_viewpoint(map, from, edit faults))
   (some(action), some(view)) = found else fail Refusal { faults }
   (action, view)
+}
+
+pub fn read_what(map: Keymap, words: [Text], from: Text?) -> (List<Chord>, Viewpoint) {
+  claim if succeeds {
+    result.0.size == words.size and words.size > 0 and result.1.is_true_of(map)
+  }
+
+  var faults = List<Text>(), pressed = List<Chord>()
+  if words.is_empty() { faults.push("at least one chord is needed") }
+  for word in words {
+    if parse_chord(word) is some(chord) {
+      pressed.push(chord)
+    } else {
+      faults.push("\"{word}\" is not a chord such as 14 or s14")
+    }
+  }
+
+  view = find_viewpoint(map, from, edit faults) else fail Refusal { faults }
+  if not faults.is_empty() { fail Refusal { faults } }
+  (pressed, view)
+}
+
+// As in the source, each key is named at most once, in any order.
+fn parse_chord(word: Str) -> Chord? {
+  var down: u64 = 0
+  for letter in word.bytes {
+    key = u64(1) << (try "12345678s".bytes.find(letter))
+    if (down & key) != 0 { return none }
+    down |= key
+  }
+
+  Chord.of(down)
 }
 
 fn find_action(map: Keymap, goal: Goal, edit faults: List<Text>) -> Action? {
