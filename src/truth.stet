@@ -1,6 +1,6 @@
 // What is true of a file, and the words that have to say so, for claims. It's all worded apart from
 // the code that writes the reports and answers, which it checks.
-import ./chords { Pattern, Presses }
+import ./chords { Pattern, Presses, is_pressable }
 import ./keymap { Action, Keymap, start }
 import ./losses { loses }
 import ./routes { can_reach }
@@ -9,7 +9,7 @@ import ./survey {
   can_run, can_run_in, has_keys, has_keys_in, is_bound, is_bound_in_reach, is_in_reach,
 }
 import ./typing { takes_typing }
-import ./winners { can_fire_in, never_fires }
+import ./winners { can_fire_in, fires, never_fires }
 
 // Each kind of conflict has a subject, which is the index of a mode, a binding or a command.
 pub type Kind = trap | takeover | lost_command | lost_mode | hidden_binding
@@ -159,8 +159,11 @@ pub spec fn is_framed(
 
   is_trapped = not can_reach(map, home, start)
   is_stranded = not can_reach(map, end, home)
+  is_cornered = not is_stranded
+    and unfinished is some(begun)
+    and every presses: Presses { not finishes_safely(map, home, end, begun, presses) }
   is_away = end != home and not is_stranded and unfinished is none
-  warnings = one_if(is_trapped) + one_if(is_stranded)
+  warnings = one_if(is_trapped) + one_if(is_stranded or is_cornered)
   here = mode_words(map, home)
   there = mode_words(map, end)
   lines.size == warnings + answer.size + one_if(is_away)
@@ -171,10 +174,29 @@ pub spec fn is_framed(
       lines[warnings - 1]
         == "These keys leave you in " + there + ", which has no way back to " + here + "."
     })
+    and (if is_cornered {
+      lines[warnings - 1]
+        == "These keys leave you in an unfinished sequence, which has no way back to " + here + "."
+    })
     and lines[warnings..warnings + answer.size] == answer
     and if is_away {
       lines[lines.size - 1].bytes.starts_with("That leaves you in " + there + ". ")
     }
+}
+
+// Four chords are enough to end any sequence. If these enter a mode, it has a way back.
+pub spec fn finishes_safely(
+  map: Keymap,
+  home: Size,
+  mode: Size,
+  begun: Pattern,
+  presses: Presses,
+) -> Bool {
+  begun.matches(presses) and is_pressable(presses, 4) and every binding, own in map.bindings {
+    if fires(map, mode, binding, presses) and own.action is :enter(other) {
+      can_reach(map, other, home)
+    }
+  }
 }
 
 spec fn one_if(condition: Bool) -> Int {

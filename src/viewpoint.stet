@@ -1,13 +1,13 @@
 // The mode that a question is asked from, and what every answer says about getting back to it.
-import ./chords { Pattern }
+import ./chords { Pattern, Presses }
 import ./keymap { Keymap, start }
 import ./legacy { OldTable }
 import ./reference { instruction }
 import ./routes { Route, can_reach, is_way, routes_from }
 import ./speech { Line, mode_name }
 import ./survey { Access, access_from, are_all_modes }
-import ./truth { is_framed }
-import ./winners { Move, are_all_moves, find_moves }
+import ./truth { finishes_safely, is_framed }
+import ./winners { Move, are_all_moves, find_moves, is_active, patterns, rivals }
 
 pub data Viewpoint { home: Size, moves: List<Move>, from_start: List<Access> }
 
@@ -52,6 +52,8 @@ pub fn Viewpoint.frame(
   way_back = @way_back(map, end)
   if way_back is none {
     lines.push("These keys leave you in {there}, which has no way back to {home}.")
+  } else if unfinished is some(begun) and @safe_finish(map, end, begun) is none {
+    lines.push("These keys leave you in an unfinished sequence, which has no way back to {home}.")
   }
 
   lines.extend(answer)
@@ -67,4 +69,37 @@ fn Viewpoint.way_back(self, map: Keymap, mode: Size) -> Route? {
   claim is_way(map, mode, @home, result)
 
   routes_from(map, @moves, mode)[@home]
+}
+
+// The lookup has no timer, so a sequence that's begun has to be finished or spoiled. This finds
+// keys that do either, and enter no mode that lacks a way back.
+fn Viewpoint.safe_finish(self, map: Keymap, mode: Size, begun: Pattern) -> Presses? {
+  proved require @is_true_of(map) and mode < map.modes.size
+  claim if result is some(presses) { finishes_safely(map, @home, mode, begun, presses) }
+  claim if result is none {
+    every presses: Presses { not finishes_safely(map, @home, mode, begun, presses) }
+  }
+
+  has_way_back = List.filled_by(map.modes.size, other => @way_back(map, other) is not none)
+  var safe = List<Size>(), harmful = List<Size>()
+  for at, binding in map.bindings {
+    if not is_active(map, mode, at) or not binding.pattern.overlaps(begun) { continue }
+    if binding.action is :enter(other) and not has_way_back[other] {
+      harmful.push(at)
+    } else {
+      safe.push(at)
+    }
+  }
+
+  if begun.find_presses(4, patterns(map, harmful)) is some(presses) { return presses }
+
+  // Whatever comes next matches a harmful binding, so a safe one has to win.
+  for binding in safe {
+    own = begun.intersection(map.bindings[binding].pattern)
+    if own.find_presses(4, patterns(map, rivals(map, mode, binding))) is some(presses) {
+      return presses
+    }
+  }
+
+  none
 }

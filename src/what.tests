@@ -1,7 +1,7 @@
 import random
 import ./legacy { Legacy }
 import ./worlds {
-  between, distances, expect_frame, heard_chord, keymap_of, mode_number, random_presses,
+  Trial, between, distances, expect_frame, heard_chord, keymap_of, mode_number, random_presses,
   random_source, too_far, try_everything,
 }
 
@@ -22,6 +22,70 @@ test "a sequence takes over typing even if it's dropped or unfinished" {
 test "keys that stop in a trap get the warning even if the keyboard is waiting" {
   lines = ask("mode a\nmode b over a\nbind a s1 enter b\nbind b s2 1 enter b", 0, [257, 258])
   expect lines[0] == "These keys leave you in b mode, which has no way back to a mode."
+}
+
+fn cornered_line(home: Str) -> Text {
+  "These keys leave you in an unfinished sequence, which has no way back to {home} mode."
+}
+
+test "a sequence that can only end in a trap gets a warning, unless any keys get out of it" {
+  (way_out, is_warned) = each(
+    ("", true),
+    ("bind b s1 1 2 3 run x", true),
+    ("bind b s1 1 enter trap", true),
+    ("bind b s1 1 2 run x", false),
+    ("bind b s1 8 enter a", false),
+  )
+  source = """
+    mode a
+    mode b
+    mode trap
+    command x
+    bind a s2 enter b
+    bind b s2 enter a
+    {way_out}
+    bind b s1 * * enter trap
+    """
+  expect (ask(source, 0, [258, 257])[0] == cornered_line("a")) == is_warned
+  expect (ask(source, 1, [257])[0] == cornered_line("b")) == is_warned
+}
+
+// Whether every trial that goes on from these chords enters a mode with no way back.
+fn is_cornered(
+  trials: [Trial],
+  chords: [List<Int>],
+  home: Size,
+  mode: Size,
+  begun: [Chord],
+) -> Bool {
+  // In a trial, dot 3 stands for dots 3 to 8.
+  tried = begun.map(chord => Chord((chord & 0x103) | if (chord & 0xfc) == 0 { 0 } else { 4 }))
+  trials
+    .filter(trial => trial.mode == mode and trial.presses.first_items(tried.size) == tried)
+    .all(trial => match trial.answer {
+      :waiting => true
+      :entered(firing) => chords[mode_number(firing.target)][home] == too_far
+      :ran(_) | :typed | :ignored => false
+    })
+}
+
+test "before a catch-all for a trap, the warning comes just if the old lookup has no way out" (
+  seed: u64,
+) {
+  trap = random_source(seed).count("mode ")
+  source =
+    random_source(seed) + "mode m{trap}\nbind m0 s1 {each("*", "* *", "* s*")} enter m{trap}\n"
+  trials = try_everything(source)
+  chords = distances(trials, trap + 1)
+  for trial in trials {
+    if trial.mode == 0
+        and trial.presses[0] == 257
+        and trial.presses.size <= 2
+        and trial.answer is :waiting {
+      expect (ask(source, 0, trial.presses)[0] == cornered_line("m0"))
+        == is_cornered(trials, chords, 0, 0, trial.presses)
+    }
+  }
 }
 
 // A binding loses the keys if the old lookup, given it alone, would fire it or wait for more.
@@ -52,7 +116,8 @@ test "the whole answer is what the old lookup shows" (seed: u64) {
   map = keymap_of(source)
   old_table = OldTable.load(Legacy.pack(source))
   unbound = OldTable.load(Legacy.pack(source.cut_text("bind").0))
-  chords = distances(try_everything(source), map.modes.size)
+  trials = try_everything(source)
+  chords = distances(trials, map.modes.size)
   for home in 0..map.modes.size {
     if chords[0][home] == too_far { continue }
 
@@ -88,6 +153,12 @@ test "the whole answer is what the old lookup shows" (seed: u64) {
       }
 
       expected += [line] + losers
+      if answer is :waiting
+          and chords[mode][home] < too_far
+          and is_cornered(trials, chords, home, mode, group) {
+        expected.insert(0, cornered_line("m{home}"))
+      }
+
       if answer is :entered(firing) { mode = mode_number(firing.target) }
     }
 
