@@ -36,6 +36,17 @@ test "$(grep -c 'has no way back to' conflicts)" = 31
 test "$(grep -c 'is trapped in' conflicts)" = $((4065 - 128))
 test "$(head -n 1 conflicts)" = 'The file has 3,999 conflicts.'
 
+# The last mode is 120 chords from the second.
+second=$(printf 'm%0254d' 1)
+"$PROGRAM" how largest.bkb run "$(printf 'c%0254d' 31)" --from "$second" > how
+test "$(grep -c 'which has no way back' how)" = 2
+test "$(grep -o ', then ' how | grep -c then)" = 123
+
+"$PROGRAM" what largest.bkb $(yes 's8 1 2 3' | head -n 500) --from "$second" > what
+test "$(grep -c 'which has no way back' what)" = 2
+test "$(grep -c 'will enter m' what)" = 500
+test "$(grep -c 'its mode lies above' what)" = $((30 * 31 / 2 + 470 * 30))
+
 # No file can be larger than that one, so one that goes on and on is refused before its end.
 code=0
 { cat largest.bkb; head -c 100000000 /dev/zero && touch read-to-the-end; } |
