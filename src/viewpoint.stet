@@ -7,7 +7,7 @@ import ./routes { Route, can_reach, is_way, routes_from }
 import ./speech { Line, mode_name }
 import ./survey { Access, access_from, are_all_modes }
 import ./truth { finishes_safely, is_framed }
-import ./winners { Move, are_all_moves, find_moves, is_active, patterns, rivals }
+import ./winners { Move, are_all_moves, find_harmless, find_moves }
 
 pub data Viewpoint { home: Size, moves: List<Move>, from_start: List<Access> }
 
@@ -81,25 +81,6 @@ fn Viewpoint.safe_finish(self, map: Keymap, mode: Size, begun: Pattern) -> Press
   }
 
   has_way_back = List.filled_by(map.modes.size, other => @way_back(map, other) is not none)
-  var safe = List<Size>(), harmful = List<Size>()
-  for at, binding in map.bindings {
-    if not is_active(map, mode, at) or not binding.pattern.overlaps(begun) { continue }
-    if binding.action is :enter(other) and not has_way_back[other] {
-      harmful.push(at)
-    } else {
-      safe.push(at)
-    }
-  }
-
-  if begun.find_presses(4, patterns(map, harmful)) is some(presses) { return presses }
-
-  // Whatever comes next matches a harmful binding, so a safe one has to win.
-  for binding in safe {
-    own = begun.intersection(map.bindings[binding].pattern)
-    if own.find_presses(4, patterns(map, rivals(map, mode, binding))) is some(presses) {
-      return presses
-    }
-  }
-
-  none
+  is_harmful = map.bindings.map(own => own.action is :enter(other) and not has_way_back[other])
+  find_harmless(map, mode, begun, is_harmful)
 }

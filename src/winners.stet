@@ -187,7 +187,7 @@ pub fn winner(map: Keymap, mode: Size, presses: Presses, length: Length) -> Move
 
   claim if result is none {
     every binding, own in map.bindings {
-      own.length > length or not fires(map, mode, binding, presses)
+      own.length > length or not applies(map, mode, binding, presses)
     }
   }
 
@@ -214,4 +214,80 @@ pub fn winner(map: Keymap, mode: Size, presses: Presses, length: Length) -> Move
   }
 
   Move { mode, binding: try best, presses }
+}
+
+pub spec fn is_harmless(
+  map: Keymap,
+  mode: Size,
+  begun: Pattern,
+  is_harmful: [Bool],
+  presses: Presses,
+) -> Bool {
+  begun.matches(presses)
+    and is_pressable(presses, 4)
+    and every binding, harms in is_harmful { not (harms and fires(map, mode, binding, presses)) }
+}
+
+// Finds four chords that match `begun`, and fire none of the bindings that are marked as harmful.
+pub fn find_harmless(map: Keymap, mode: Size, begun: Pattern, is_harmful: [Bool]) -> Presses? {
+  require mode < map.modes.size and is_harmful.size == map.bindings.size
+  claim if result is some(presses) { is_harmless(map, mode, begun, is_harmful, presses) }
+  claim if result is none {
+    every presses: Presses { not is_harmless(map, mode, begun, is_harmful, presses) }
+  }
+
+  all = List.filled_by(map.bindings.size, binding => Size(binding))
+  harmful =
+    patterns(map, all.filter(binding => is_harmful[binding] and is_active(map, mode, binding)))
+  if begun.find_presses(4, harmful) is some(presses) { return presses }
+
+  // Whatever is pressed matches a harmful binding, so another has to win.
+  prove every keys: Presses {
+    if begun.matches(keys) and is_pressable(keys, 4) {
+      any binding: Size { fires(map, mode, binding, keys) }
+    }
+  } by {
+    prove not begun.is_outside(harmful, keys)
+    some_match_fires(map, mode, keys)
+  }
+
+  for binding, harms in is_harmful {
+    invariant every done in 0..binding {
+      every keys: Presses {
+        if begun.matches(keys) and is_pressable(keys, 4) and fires(map, mode, done, keys) {
+          is_harmful[done]
+        }
+      }
+    }
+
+    if not harms and find_firing(map, mode, begun, binding) is some(presses) { return presses }
+  }
+
+  none
+}
+
+// Finds four chords that match `begun`, and fire the binding.
+fn find_firing(map: Keymap, mode: Size, begun: Pattern, binding: Size) -> Presses? {
+  require mode < map.modes.size and binding < map.bindings.size
+  claim if result is some(keys) {
+    begun.matches(keys) and is_pressable(keys, 4) and fires(map, mode, binding, keys)
+  }
+
+  claim if result is none {
+    every keys: Presses {
+      not (begun.matches(keys) and is_pressable(keys, 4) and fires(map, mode, binding, keys))
+    }
+  }
+
+  own = map.bindings[binding].pattern
+  if not is_active(map, mode, binding) or not own.overlaps(begun) { return none }
+  own.intersection(begun).find_presses(4, patterns(map, rivals(map, mode, binding)))
+}
+
+proof fn some_match_fires(map: Keymap, mode: Size, presses: Presses) {
+  require mode < map.modes.size and is_pressable(presses, 4)
+  require any binding in 0..map.bindings.size { applies(map, mode, binding, presses) }
+  claim any binding: Size { fires(map, mode, binding, presses) }
+
+  prove winner(map, mode, presses, 4) is some(move) and fires(map, mode, move.binding, presses)
 }
