@@ -54,6 +54,12 @@ pub fn Directions.for_groups(
   groups: [Group],
 ) -> List<Directions> {
   require groups.size > 0
+  claim if succeeds {
+    last OldTable.replay(_, from, pressed) returned given
+      and from == groups[0].mode
+      and pressed == result.flat_map(part => part.presses)
+      and given == result.flat_map(part => part.answers)
+  }
 
   parts = groups.map(group => Directions {
     mode: group.mode,

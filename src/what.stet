@@ -6,12 +6,20 @@ import ./groups { Group, find_groups }
 import ./keymap { Keymap }
 import ./legacy { OldTable }
 import ./speech { Line, binding_name, mode_name }
+import ./truth { is_framed }
 import ./typing { types_if_unbound }
 import ./viewpoint { Viewpoint }
 
 pub fn what(map: Keymap, old_table: OldTable, view: Viewpoint, pressed: [Chord]) -> List<Line> {
   require pressed.size > 0
   proved require view.is_true_of(map)
+  claim if succeeds {
+    any find_groups(_, from, given) returned found {
+      from == view.home and given == pressed and found.last() is some(stop) and any inner: [Line] {
+        is_framed(map, from, result, inner, stop.mode_after(map), stop.unfinished())
+      }
+    }
+  }
 
   groups = find_groups(map, view.home, pressed)
   var answer = List<Line>()
