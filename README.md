@@ -1,7 +1,8 @@
 # chordbook
 
 Reads a packed file of braille keyboard bindings, and explains it in text that can be spoken. It
-says how to run each command, and which commands are hidden, unreachable or trapped in a mode.
+says how to run each command, and which commands are hidden, unreachable or trapped in a mode. It
+also answers one question at a time, from the mode that you're in.
 
 It replaces the reader of the old C module in legacy/. That module still writes the files, and its
 lookup, in a sandbox, replays every key sequence before it is listed. FORMAT.md describes the files,
@@ -23,9 +24,22 @@ Build it with `stet build`, which needs a C compiler. Keep tmp/main.foreign besi
 used, modes that can't be reached and hidden bindings, in that order. Then it lists overlaps, where a
 binding loses keys but isn't hidden. examples/ has the whole output of both.
 
-It exits with 1 if `conflicts` found any, 2 for a bad command line or input file, 3 if the output
-couldn't be written, and 4 if the old module disagrees with it. It also exits with 2 if main.foreign
-is missing.
+`how` gives the keys for one command or mode. `what` says what some chords do, which binding does
+it, and which others lose. Write names and chords as in the source, without wildcards. Both start in
+the mode after `--from`, or else in the first.
+
+    tmp/main pack examples/keys.txt --out tmp/keys.bkb
+    tmp/main how tmp/keys.bkb run next-line --from editor
+    tmp/main how tmp/keys.bkb enter tables
+    tmp/main what tmp/keys.bkb 78 s23457 s1235 --from editor
+
+An answer first warns you if your mode is a trap, or if its keys leave you with no way back to your
+mode. If they end in another mode that has a way back, it gives that last, unless the keyboard is
+still waiting for a chord.
+
+It exits with 1 if `conflicts` found any or `how` found no keys, 2 for a bad command line or input
+file, 3 if the output couldn't be written, and 4 if the old module disagrees with it. It also exits
+with 2 if main.foreign is missing.
 
 ## What's proved
 
@@ -47,12 +61,20 @@ src/truth.stet has the words of each line that they cover.
 - `reference` has a line for every command. It says "To run" if any keys run it from the start, and
   gives the same reasons as `conflicts`. Every mode's line says truly whether you can enter it, and
   whether it has a way back.
+- `how` says "You cannot", and exits with 1, exactly if no keys do it from your mode. It adds the
+  reference's reason exactly if the command can't be run from the first mode either.
+- `how` begins with a warning exactly if your mode is a trap, and then one exactly if there are keys
+  but all of them leave you with no way back to your mode.
+
+`what` is proved to put the right warnings before its answer, given where its chords stop. That
+includes an unfinished sequence that can only end with no way back. Finding where they stop is only
+replayed and tested.
 
 The proofs about key sequences stop before the keys are put into words.
 
 - Each sequence that's found for a command, a way in or a way back works, and runs no other command
   on its way. A command's ends in a mode with no way back only if it can't be run in a reachable
-  mode that has one.
+  mode that has one. For `how`, all of that is from your mode, and back to it.
 - The example for a hidden binding or an overlap matches that binding, and fires another.
 
 No file makes the new reader crash. The searches for keys, routes and overlaps always come to an end,
@@ -62,8 +84,8 @@ but no limit on their time is proved, and nothing is proved of the C code.
 
 - The old lookup replays each listed sequence, and has to give the expected answer to every chord.
   If it doesn't, nothing is listed.
-- Each line of a report has only letters, digits, commas, periods and single spaces. The compiler
-  checks that the program's own code has no other way to standard output.
+- Each line of a report or an answer has only letters, digits, commas, periods and single spaces.
+  The compiler checks that the program's own code has no other way to standard output.
 
 ## What's only tested
 
@@ -77,6 +99,8 @@ but no limit on their time is proved, and nothing is proved of the C code.
   overlap is made up.
 - The rest of each line, such as which binding wins and why, how many chords a binding takes from
   typing, and the modes that are named in a reason.
+- That a question's names and chords are read rightly, and that `what` follows every chord, lists
+  the bindings that lose, and says which groups take over typing.
 - That a packed file that's too large is refused without being read to its end.
 - The command line, error messages, the other exit codes, and that `pack` is all or nothing.
 
@@ -84,3 +108,7 @@ A file with 32 modes and 4,096 bindings usually takes 1 to 25 seconds, and much 
 old lookup. Thousands of four-chord bindings that are nearly all wildcards can take far longer, and
 nothing is printed meanwhile. `conflicts` took two minutes on a random file of those, and hadn't
 finished after seven on one that was made to be hard.
+
+`how` and `what` usually take about a second on a file of that size. They search all of its bindings
+as `reference` does, so they took 20 seconds on a random one that was nearly all wildcards. An answer
+is held whole before it's printed, in about three times its size of memory.
