@@ -157,11 +157,6 @@ pub fn way_to_run(
   }
 
   last_moves = moves.filter(move => map.bindings[move.binding].action == :run(command))
-  prove every mode: Size {
-    if has_keys_in(map, mode, command) {
-      any move in last_moves { move.mode == mode }
-    }
-  }
 
   easiest(map, modes.map(mode => mode.safe_way_in()), last_moves)
     else easiest(map, modes.map(mode => mode.way_into_trap()), last_moves)

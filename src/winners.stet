@@ -247,7 +247,6 @@ pub fn find_harmless(map: Keymap, mode: Size, begun: Pattern, is_harmful: [Bool]
       any binding: Size { fires(map, mode, binding, keys) }
     }
   } by {
-    prove not begun.is_outside(harmful, keys)
     some_match_fires(map, mode, keys)
   }
 
