@@ -68,7 +68,7 @@ src/truth.stet has the words of each line that they cover.
 
 `what` is proved to put the right warnings before its answer, given where its chords stop. That
 includes an unfinished sequence that can only end with no way back. Finding where they stop is only
-replayed and tested.
+replayed and tested, and printing the answer is only tested.
 
 The proofs about key sequences stop before the keys are put into words.
 

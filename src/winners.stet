@@ -231,6 +231,7 @@ pub spec fn is_harmless(
 // Finds four chords that match `begun`, and fire none of the bindings that are marked as harmful.
 pub fn find_harmless(map: Keymap, mode: Size, begun: Pattern, is_harmful: [Bool]) -> Presses? {
   require mode < map.modes.size and is_harmful.size == map.bindings.size
+  claim terminates
   claim if result is some(presses) { is_harmless(map, mode, begun, is_harmful, presses) }
   claim if result is none {
     every presses: Presses { not is_harmless(map, mode, begun, is_harmful, presses) }
