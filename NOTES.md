@@ -2,10 +2,10 @@
 
 ## Open questions
 
-- What should `what` say if its chords stop partway through a sequence, and every way to go on
-  enters a mode with no way back to mine? The mode that they stop in has a way back, or is mine, so
-  the usual warning would be false, but rule 9 calls for one. It says "These keys leave you in an
-  unfinished sequence, which has no way back to editor mode."
+- Should one spare chord excuse a binding whose wildcards also take chords that aren't spare? With
+  `--spare 7`, the binding `78?` still takes dots 7 8, and `*` takes all other typing. The ticket says
+  that a binding whose first chord matches a spare chord is no longer listed, but rule 4 says that I
+  am told. Rule 4 is kept, so it's listed until every typing chord that it takes is spare.
 
 ## Rules that must always hold
 
@@ -51,6 +51,15 @@
 - `pack` replaces its output all at once, and refuses to replace its source. It holds the whole
   source in memory, with no limit on its size.
 
+### Spare chords
+
+- Each `--spare` of `conflicts` names one whole chord that I never type with, in any mode. It's
+  written, and a bad one is refused, as for `what`. It may be repeated, or used by no binding.
+- A binding isn't listed as taking over typing if every typing chord that its first chord matches is
+  spare. If only some are, its line counts just the others, and its example is one of those.
+- Spare chords change no overlap, and no other kind of conflict except in its number. The count, the
+  numbers and the exit code follow the conflicts that are left.
+
 ### `how` and `what`
 
 - My mode is the one after `--from`, or else the first. Names and chords are written as in the
@@ -60,6 +69,9 @@
 - An answer first says if my mode is a trap, and then if its keys leave me with no way back to my
   mode. If they end in another mode that has one, its last line gives the fewest chords from there
   to mine, unless the keyboard is still waiting for a chord.
+- If `what` stops partway through a sequence, in my mode or one with a way back to it, and every way
+  to go on enters a mode with none, its warning is "These keys leave you in an unfinished sequence,
+  which has no way back to editor mode.", with the name of my mode.
 - `how` prefers keys that end in my mode or where I can return to it, and then the fewest chords,
   not counting the return. Ties and wildcards are as in `reference`.
 - If no keys do it, `how` says so and exits with 1. It adds the reference's line for a command that
