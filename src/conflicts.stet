@@ -1,4 +1,5 @@
 // The spoken list of conflicts, with the most serious first.
+import ./chords { Chord }
 import ./directions { Directions }
 import ./keymap { Binding, Keymap, start }
 import ./legacy { OldTable }
@@ -16,14 +17,14 @@ import ./winners { winner }
 // An overlap leaves a binding some keys, and is often meant, so it isn't counted as a conflict.
 pub data Report { conflicts: List<Line>, overlaps: List<Line> }
 
-pub fn Report.new(map: Keymap, old_table: OldTable) -> Report {
-  claim if succeeds { are_all_conflicts(map, result.conflicts) }
+pub fn Report.new(map: Keymap, old_table: OldTable, spare: [Chord]) -> Report {
+  claim if succeeds { are_all_conflicts(map, spare, result.conflicts) }
   claim if succeeds { covers_overlaps(map, result.overlaps) }
 
   found = Survey(map)
   losses = find_losses(map, found.moves)
   conflicts = trap_lines(map, old_table, found.modes)
-    + takeover_lines(map, old_table)
+    + takeover_lines(map, old_table, spare)
     + lost_command_lines(map, old_table, found.commands)
     + lost_mode_lines(map, found.modes)
     + hidden_binding_lines(map, old_table, losses)
@@ -33,31 +34,38 @@ pub fn Report.new(map: Keymap, old_table: OldTable) -> Report {
 fn trap_lines(map: Keymap, old_table: OldTable, modes: [Access]) -> List<Line> {
   proved require are_all_modes(map, start, modes)
   claim if succeeds {
-    are_conflicts(map, result) and covers(map, result, :trap, modes.size)
+    every spare: [Chord] {
+      are_conflicts(map, spare, result) and covers(map, spare, result, :trap, modes.size)
+    }
   }
 
   var lines = List<Line>()
   for mode, reach in modes {
-    invariant are_conflicts(map, lines) and covers(map, lines, :trap, mode)
+    invariant every spare: [Chord] {
+      are_conflicts(map, spare, lines) and covers(map, spare, lines, :trap, mode)
+    }
 
     :trap(way_in) = reach else continue
     line: Line = "The {mode_name(map, mode)} has no way back to {mode_name(map, start)}. "
       + instruction(map, old_table, way_in)
-    prove is_conflict(map, :trap, mode) and announces(map, line, :trap, mode)
+    prove every spare: [Chord] {
+      is_conflict(map, spare, :trap, mode) and announces(map, line, :trap, mode)
+    }
+
     lines.push(line)
   }
 
   lines
 }
 
-fn takeover_lines(map: Keymap, old_table: OldTable) -> List<Line> {
+fn takeover_lines(map: Keymap, old_table: OldTable, spare: [Chord]) -> List<Line> {
   claim if succeeds {
-    are_conflicts(map, result) and covers(map, result, :takeover, map.bindings.size)
+    are_conflicts(map, spare, result) and covers(map, spare, result, :takeover, map.bindings.size)
   }
 
   var lines = List<Line>()
   for binding in 0..map.bindings.size {
-    taking = takeover(map, binding) else continue
+    taking = takeover(map, spare, binding) else continue
     lines.push(takeover_line(map, old_table, taking))
   }
 
@@ -68,7 +76,9 @@ fn lost_command_lines(map: Keymap, old_table: OldTable, commands: [Standing]) ->
   proved require commands.size == map.commands.size
   proved require every command, standing in commands { standing.is_true_of(map, command) }
   claim if succeeds {
-    are_conflicts(map, result) and covers(map, result, :lost_command, commands.size)
+    every spare: [Chord] {
+      are_conflicts(map, spare, result) and covers(map, spare, result, :lost_command, commands.size)
+    }
   }
 
   var lines = List<Line>()
@@ -81,7 +91,9 @@ fn lost_command_lines(map: Keymap, old_table: OldTable, commands: [Standing]) ->
 
 fn lost_mode_lines(map: Keymap, modes: [Access]) -> List<Line> {
   proved require are_all_modes(map, start, modes)
-  claim are_conflicts(map, result) and covers(map, result, :lost_mode, modes.size)
+  claim every spare: [Chord] {
+    are_conflicts(map, spare, result) and covers(map, spare, result, :lost_mode, modes.size)
+  }
 
   var lines = List<Line>()
   for mode in 0..modes.size {
@@ -94,11 +106,20 @@ fn lost_mode_lines(map: Keymap, modes: [Access]) -> List<Line> {
 fn hidden_binding_lines(map: Keymap, old_table: OldTable, losses: [Loss]) -> List<Line> {
   proved require are_all_losses(map, losses)
   claim if succeeds {
-    are_conflicts(map, result) and covers(map, result, :hidden_binding, map.bindings.size)
+    every spare: [Chord] {
+      are_conflicts(map, spare, result)
+        and covers(map, spare, result, :hidden_binding, map.bindings.size)
+    }
   }
 
   var lines = List<Line>()
-  for loss in losses {
+  for at, loss in losses {
+    invariant every done in losses[..at] {
+      if done.extent is :hidden {
+        any line in lines { announces(map, line, :hidden_binding, done.binding) }
+      }
+    }
+
     if loss.extent is :hidden { lines.push(loss_line(map, old_table, loss)) }
   }
 

@@ -2,11 +2,11 @@ import random
 import ./legacy { Legacy }
 import ./worlds {
   Trial, between, distances, follow, heard_chord, keymap_of, number_between, random_source,
-  source_of, too_far, try_everything, wide_keymap,
+  random_spare, source_of, too_far, try_everything, wide_keymap,
 }
 
-fn report_of(source: Str) -> Report {
-  Report(keymap_of(source), OldTable.load(Legacy.pack(source)))
+fn report_of(source: Str, spare: [Chord] = []) -> Report {
+  Report(keymap_of(source), OldTable.load(Legacy.pack(source)), spare)
 }
 
 test "every mode of a closed circle is a trap, but one that nobody can enter isn't" {
@@ -43,8 +43,8 @@ test "a mode is in use however far it lies beneath a reachable one" {
   expect report_of(source).conflicts == []
 }
 
-fn takeovers_of(source: Str) -> List<Text> {
-  report_of(source).conflicts
+fn takeovers_of(source: Str, spare: [Chord] = []) -> List<Text> {
+  report_of(source, spare).conflicts
     .filter_map(line => line.cut_text("takes over ordinary typing. ").1.map(rest => "{rest}"))
 }
 
@@ -80,6 +80,42 @@ test "a takeover's example names an earlier binding that wins it" {
       + "In a mode, pressing dot 1 will run x."
 }
 
+test "a spare chord may run a command, enter a mode or begin a sequence, in any mode" {
+  binding = each("a 7 run x", "a 7 enter b", "a 7 1 run x", "b 7 run x", "c 7 run x", "a s?7 run x")
+  source = "mode a\nmode b over a\nmode c\ncommand x\nbind {binding}"
+  expect takeovers_of(source).size == 1
+  expect takeovers_of(source, [heard_chord("dot 7")]) == []
+}
+
+test "a spare chord excuses neither a chord that contains it nor a sequence that ends with it" {
+  source = "mode a\ncommand x\nbind a {each("78", "17", "1 7")} run x"
+  expect takeovers_of(source).size == 1
+  expect takeovers_of(source, ["dot 7", "dot 8"].map(heard_chord)) == takeovers_of(source)
+}
+
+test "a wildcard that matches a spare chord is still listed for the others that it takes" {
+  (keys, expected) = each(
+    ("7?8?", "It takes 1 chord in a mode. In a mode, pressing dots 7 8 will run x."),
+    ("78? 1", "It takes 1 chord in a mode. In a mode, pressing dots 7 8 will start a sequence."),
+    ("*", "It takes 254 chords in a mode. In a mode, pressing dot 1 will run x."),
+  )
+  spare = ["dot 7", "dot 8"].map(heard_chord)
+  expect takeovers_of("mode a\ncommand x\nbind a {keys} run x", spare) == [expected]
+}
+
+test "a wildcard isn't listed once every typing chord that it takes is spare" {
+  source = "mode a\ncommand x\nbind a 7?8? run x"
+  expect takeovers_of(source, ["dots 7 8", "dot 8", "dot 7"].map(heard_chord)) == []
+}
+
+test "spare chords change nothing but the takeovers" (seed: u64) {
+  source = random_source(seed)
+  (plain, spared) = (report_of(source), report_of(source, random_spare(seed)))
+  expect spared.overlaps == plain.overlaps
+  expect spared.conflicts.filter(line => not line.contains("takes over"))
+    == plain.conflicts.filter(line => not line.contains("takes over"))
+}
+
 test "a sequence is hidden by a shorter binding from the mode beneath" {
   report = report_of("mode a\nmode b over a\nbind a s1 enter b\nbind b s1 2 enter a")
   expect report.conflicts == [
@@ -91,6 +127,7 @@ test "a sequence is hidden by a shorter binding from the mode beneath" {
 
 test "a listener who tries each example gets what's promised" (seed: u64) {
   try_examples(random_source(seed))
+  try_examples(random_source(seed), random_spare(seed))
 }
 
 test "the examples work with all nine keys, and hyphens in every name" (seed: u64) {
@@ -98,9 +135,9 @@ test "the examples work with all nine keys, and hyphens in every name" (seed: u6
   try_examples(source_of(wide_keymap(edit rng)))
 }
 
-fn try_examples(source: Str) {
+fn try_examples(source: Str, spare: [Chord] = []) {
   old_table = OldTable.load(Legacy.pack(source))
-  for line in report_of(source).lines() {
+  for line in report_of(source, spare).lines() {
     for sentence in line.trim_suffix(".").split_text(". ") {
       if sentence.cut_text(", press ") is (goal, some(keys)) {
         follow(old_table, 0, keys, goal.trim_prefix("To "))
@@ -123,7 +160,7 @@ test "a binding that enters a mode can take over typing, and a silent upper mode
 }
 
 // A slow model of how each conflict's line begins, from trying everything on the old lookup.
-fn expected_openings(map: Keymap, trials: [Trial]) -> List<Text> {
+fn expected_openings(map: Keymap, spare: [Chord], trials: [Trial]) -> List<Text> {
   chords = distances(trials, map.modes.size)
   modes = List.filled_by(map.modes.size, mode => Size(mode))
   reached = modes.filter(mode => chords[0][mode] < too_far)
@@ -133,7 +170,7 @@ fn expected_openings(map: Keymap, trials: [Trial]) -> List<Text> {
   var openings =
     traps.map(mode => "The m{mode} mode has no way back to m0 mode. To enter m{mode} mode, press ")
   for at, binding in map.bindings {
-    if expected_takeover(map, binding) is some(extent) {
+    if expected_takeover(map, spare, binding) is some(extent) {
       openings.push(
         "{expected_subject(at, binding)} takes over ordinary typing. It takes {extent}. "
       )
@@ -182,11 +219,11 @@ fn expected_subject(at: Size, binding: keymap.Binding) -> Text {
   }
 }
 
-fn expected_takeover(map: Keymap, binding: keymap.Binding) -> Text? {
+fn expected_takeover(map: Keymap, spare: [Chord], binding: keymap.Binding) -> Text? {
   down = binding.pattern.down & 511
   count = List
     .filled_by(256, at => u64(at + 1))
-    .count(chord => (chord & (down | binding.pattern.up)) == down)
+    .count(chord => (chord & (down | binding.pattern.up)) == down and not spare.has(chord))
   var names = List<Text>()
   for at, mode in map.modes {
     if not mode.is_silent and (at == binding.mode or mode.beneath.has(binding.mode)) {
@@ -200,10 +237,13 @@ fn expected_takeover(map: Keymap, binding: keymap.Binding) -> Text? {
 
 test "the conflicts are those that the old lookup shows, each once and in order" (seed: u64) {
   source = random_source(seed)
-  openings = expected_openings(keymap_of(source), try_everything(source))
-  lines = report_of(source).conflicts
-  expect lines.size == openings.size
-  for at, opening in openings { expect lines[at].first_bytes(opening.size) == opening }
+  trials = try_everything(source)
+  for spare in [List<Chord>(), random_spare(seed)] {
+    openings = expected_openings(keymap_of(source), spare, trials)
+    lines = report_of(source, spare).conflicts
+    expect lines.size == openings.size
+    for at, opening in openings { expect lines[at].first_bytes(opening.size) == opening }
+  }
 }
 
 test "a hidden binding or an overlap names the binding that wins its example, and why" (seed: u64) {

@@ -97,7 +97,7 @@ fn list_reference(map: keymap.Keymap, old_table: OldTable) {
 fn list_conflicts(map: keymap.Keymap, old_table: OldTable) -> u8 {
   claim if succeeds {
     any report: conflicts.Report, lines: [Line] {
-      are_all_conflicts(map, report.conflicts)
+      are_all_conflicts(map, [], report.conflicts)
         and covers_overlaps(map, report.overlaps)
         and report.is_spoken_as(lines)
         and has_printed(lines)
@@ -105,10 +105,10 @@ fn list_conflicts(map: keymap.Keymap, old_table: OldTable) -> u8 {
   }
 
   claim if succeeds {
-    result == if has_conflict(map) { 1 } else { 0 }
+    result == if has_conflict(map, []) { 1 } else { 0 }
   }
 
-  report = conflicts.Report(map, old_table)
+  report = conflicts.Report(map, old_table, [])
   speak(report.lines())
   if report.conflicts.is_empty() { 0 } else { 1 }
 }

@@ -61,7 +61,7 @@ pub fn command_line(map: Keymap, old_table: OldTable, command: Size, standing: S
     announces(map, result, :lost_command, command)
   }
 
-  prove is_conflict(map, :lost_command, command) == (standing is not :usable(_))
+  prove is_conflict(map, [], :lost_command, command) == (standing is not :usable(_))
   subject = "The command {command_name(map, command)}"
   match standing {
     :usable(route) => instruction(map, old_table, route)

@@ -1,6 +1,6 @@
 // What is true of a file, and the words that have to say so, for claims. It's all worded apart from
 // the code that writes the reports and answers, which it checks.
-import ./chords { Pattern, Presses, is_pressable }
+import ./chords { Chord, Pattern, Presses, is_pressable }
 import ./keymap { Action, Keymap, start }
 import ./losses { loses }
 import ./routes { can_reach }
@@ -22,10 +22,10 @@ pub spec fn subject_count(map: Keymap, kind: Kind) -> Int {
   }
 }
 
-pub spec fn is_conflict(map: Keymap, kind: Kind, subject: Size) -> Bool {
+pub spec fn is_conflict(map: Keymap, spare: [Chord], kind: Kind, subject: Size) -> Bool {
   subject < subject_count(map, kind) and match kind {
     :trap => can_reach(map, start, subject) and not can_reach(map, subject, start)
-    :takeover => takes_typing(map, subject)
+    :takeover => takes_typing(map, spare, subject)
     :lost_command => every mode: Size {
       if can_run_in(map, mode, subject) { not can_reach(map, mode, start) }
     }
@@ -34,8 +34,8 @@ pub spec fn is_conflict(map: Keymap, kind: Kind, subject: Size) -> Bool {
   }
 }
 
-pub spec fn has_conflict(map: Keymap) -> Bool {
-  any kind: Kind, subject: Size { is_conflict(map, kind, subject) }
+pub spec fn has_conflict(map: Keymap, spare: [Chord]) -> Bool {
+  any kind: Kind, subject: Size { is_conflict(map, spare, kind, subject) }
 }
 
 pub spec fn announces(map: Keymap, line: [u8], kind: Kind, subject: Size) -> Bool {
@@ -65,26 +65,26 @@ spec fn fate_words(map: Keymap, lost_command: Size) -> [u8] {
 }
 
 // Every conflict has a line, and nothing else does.
-pub spec fn are_all_conflicts(map: Keymap, lines: [Line]) -> Bool {
-  are_conflicts(map, lines)
-    and every kind: Kind { covers(map, lines, kind, subject_count(map, kind)) }
+pub spec fn are_all_conflicts(map: Keymap, spare: [Chord], lines: [Line]) -> Bool {
+  are_conflicts(map, spare, lines)
+    and every kind: Kind { covers(map, spare, lines, kind, subject_count(map, kind)) }
 }
 
 // Each line announces a conflict that the file has.
-pub spec fn are_conflicts(map: Keymap, lines: [Line]) -> Bool {
-  every line in lines { is_true_conflict(map, line) }
+pub spec fn are_conflicts(map: Keymap, spare: [Chord], lines: [Line]) -> Bool {
+  every line in lines { is_true_conflict(map, spare, line) }
 }
 
-pub spec fn is_true_conflict(map: Keymap, line: [u8]) -> Bool {
+pub spec fn is_true_conflict(map: Keymap, spare: [Chord], line: [u8]) -> Bool {
   any kind: Kind, subject: Size {
-    is_conflict(map, kind, subject) and announces(map, line, kind, subject)
+    is_conflict(map, spare, kind, subject) and announces(map, line, kind, subject)
   }
 }
 
 // Each conflict of this kind has a line, among the first `count` subjects.
-pub spec fn covers(map: Keymap, lines: [Line], kind: Kind, count: Int) -> Bool {
+pub spec fn covers(map: Keymap, spare: [Chord], lines: [Line], kind: Kind, count: Int) -> Bool {
   every subject: Size {
-    if subject < count and is_conflict(map, kind, subject) {
+    if subject < count and is_conflict(map, spare, kind, subject) {
       any line in lines { announces(map, line, kind, subject) }
     }
   }
@@ -129,7 +129,7 @@ pub spec fn describes_command(map: Keymap, line: [u8], command: Size) -> Bool {
   opaque
 
   how = "To run " + command_words(map, command) + ", press "
-  if not is_conflict(map, :lost_command, command) { return line.starts_with(how) }
+  if not is_conflict(map, [], :lost_command, command) { return line.starts_with(how) }
   announces(map, line, :lost_command, command) and if can_run(map, command) { line.contains(how) }
 }
 

@@ -4,7 +4,8 @@ import ./keymap { Keymap }
 import ./winners { applies }
 
 // Because of the binding, none of these chords types in any of these modes. That includes a binding
-// that's hidden, since removing the one that hides it wouldn't give the chords back.
+// that's hidden, since removing the one that hides it wouldn't give the chords back. Spare chords,
+// which the listener never types with, are left out.
 pub data Takeover { binding: Size, modes: List<Size>, taken: List<Chord> }
 
 spec fn would_type(map: Keymap, mode: Size, chord: u64) -> Bool {
@@ -20,17 +21,21 @@ pub fn types_if_unbound(map: Keymap, mode: Size, chord: Chord) -> Bool {
   not map.modes[mode].is_silent and chord <= space
 }
 
-pub spec fn takes_typing(map: Keymap, binding: Size) -> Bool {
+pub spec fn takes_typing(map: Keymap, spare: [Chord], binding: Size) -> Bool {
   binding < map.bindings.size and any mode: Size, presses: Presses {
-    would_type(map, mode, presses & all_keys) and applies(map, mode, binding, presses)
+    would_type(map, mode, presses & all_keys)
+      and not spare.has(presses & all_keys)
+      and applies(map, mode, binding, presses)
   }
 }
 
-pub fn takeover(map: Keymap, binding: Size) -> Takeover? {
+pub fn takeover(map: Keymap, spare: [Chord], binding: Size) -> Takeover? {
   require binding < map.bindings.size
-  claim (result is not none) == takes_typing(map, binding)
+  claim (result is not none) == takes_typing(map, spare, binding)
   claim every mode: Size, presses: Presses {
-    if would_type(map, mode, presses & all_keys) and applies(map, mode, binding, presses) {
+    if would_type(map, mode, presses & all_keys)
+        and not spare.has(presses & all_keys)
+        and applies(map, mode, binding, presses) {
       result is some(found) and found.modes.has(mode) and found.taken.has(presses & all_keys)
     }
   }
@@ -44,6 +49,7 @@ pub fn takeover(map: Keymap, binding: Size) -> Takeover? {
       })
       and every chord in found.taken {
         map.bindings[binding].pattern.begins_with(chord)
+          and not spare.has(chord)
           and every mode in found.modes { would_type(map, mode, chord) }
       }
   }
@@ -51,16 +57,20 @@ pub fn takeover(map: Keymap, binding: Size) -> Takeover? {
   own = map.bindings[binding]
   all_modes = List.filled_by(map.modes.size, mode => Size(mode))
   modes = all_modes.filter(mode => not map.modes[mode].is_silent and map.has_layer(mode, own.mode))
-  taken = typing_chords().filter(chord => own.pattern.begins_with(chord))
+  taken = typing_chords().filter(chord => own.pattern.begins_with(chord) and not spare.has(chord))
 
   prove every chord: Chord {
-    if (chord == space or (chord & space) == 0) and own.pattern.begins_with(chord) {
+    if (chord == space or (chord & space) == 0)
+        and own.pattern.begins_with(chord)
+        and not spare.has(chord) {
       taken.has(chord)
     }
   }
 
   prove every mode: Size, presses: Presses {
-    if would_type(map, mode, presses & all_keys) and own.pattern.matches(presses) {
+    if would_type(map, mode, presses & all_keys)
+        and not spare.has(presses & all_keys)
+        and own.pattern.matches(presses) {
       taken.has(presses & all_keys)
     }
   }

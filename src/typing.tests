@@ -1,5 +1,5 @@
 import ./legacy { Legacy, OldTable }
-import ./worlds { keymap_of, random_source }
+import ./worlds { keymap_of, random_source, random_spare }
 
 test "a binding takes just the chords that stop typing when it's added to an empty file" (
   seed: u64,
@@ -17,12 +17,15 @@ test "a binding takes just the chords that stop typing when it's added to an emp
 
   for binding, line in source.lines().filter(line => line.starts_with("bind")) {
     bound = OldTable.load(Legacy.pack(names + line))
-    lost = typed.filter(((mode, chord)) => bound.replay(mode, [chord]) != [:typed])
-    if takeover(map, binding) is some(found) {
-      expect lost != []
-        and lost == found.modes.flat_map(mode => found.taken.map(chord => (mode, chord)))
-    } else {
-      expect lost == []
+    stopped = typed.filter(((mode, chord)) => bound.replay(mode, [chord]) != [:typed])
+    for spare in [List<Chord>(), random_spare(seed)] {
+      lost = stopped.filter(((_, chord)) => not spare.has(chord))
+      if takeover(map, spare, binding) is some(found) {
+        expect lost != []
+          and lost == found.modes.flat_map(mode => found.taken.map(chord => (mode, chord)))
+      } else {
+        expect lost == []
+      }
     }
   }
 }

@@ -51,6 +51,12 @@ pub fn random_source(seed: u64) -> Text {
   source
 }
 
+// Up to eight chords that those bindings often take, in any order and with repeats.
+pub fn random_spare(seed: u64) -> List<Chord> {
+  var rng = random.new(~seed)
+  List.filled_by(1 + rng.below(8), _ => Chord([1, 2, 3, 4, 256, 257][rng.below(6)]))
+}
+
 // A file that's too large to try everything on. It has all nine keys, all 32 modes, hyphens in its
 // names, and commands whose numbers need two bytes.
 pub fn wide_keymap(edit rng: random.Rng) -> Keymap {
