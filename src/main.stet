@@ -1,5 +1,5 @@
 // chordbook reference FILE
-// chordbook conflicts FILE
+// chordbook conflicts FILE [--spare CHORD]...
 // chordbook how FILE run COMMAND [--from MODE]
 // chordbook how FILE enter MODE [--from MODE]
 // chordbook what FILE CHORD... [--from MODE]
@@ -9,6 +9,7 @@
 import cli
 import io
 import system
+import ./chords { Chord }
 import ./conflicts
 import ./directions
 import ./how
@@ -26,11 +27,12 @@ import ./what
 
 type Command =
   | reference(file: cli.File)
-  | conflicts(file: cli.File)
+  | conflicts(file: cli.File, ConflictsOptions)
   | how(file: cli.File, QuestionOptions, questions.Goal)
   | what(file: cli.File, chords: List<Text>, QuestionOptions)
   | pack(source: cli.File, PackOptions)
 
+data ConflictsOptions { spare: List<Text> }
 data QuestionOptions { from: Text? }
 data PackOptions { out: cli.File }
 
@@ -41,6 +43,7 @@ const help: List<Line> = [
   "Chordbook explains a packed file of braille keyboard bindings.",
   "For the keys of every command and mode, run chordbook reference, followed by the file.",
   "For what is wrong with the bindings, run chordbook conflicts, followed by the file.",
+  "To tell conflicts that you never type with a chord, add dash dash spare, and that chord, written as in the source. Do that for each such chord.",
   "For the keys of one command, run chordbook how, the file, the word run, and the command.",
   "For the keys of one mode, run chordbook how, the file, the word enter, and the mode.",
   "For what some keys do, run chordbook what, the file, and their chords, written as in the source.",
@@ -94,10 +97,10 @@ fn list_reference(map: keymap.Keymap, old_table: OldTable) {
   speak(reference.reference(map, old_table))
 }
 
-fn list_conflicts(map: keymap.Keymap, old_table: OldTable) -> u8 {
+fn list_conflicts(map: keymap.Keymap, old_table: OldTable, spare: [Chord]) -> u8 {
   claim if succeeds {
     any report: conflicts.Report, lines: [Line] {
-      are_all_conflicts(map, [], report.conflicts)
+      are_all_conflicts(map, spare, report.conflicts)
         and covers_overlaps(map, report.overlaps)
         and report.is_spoken_as(lines)
         and has_printed(lines)
@@ -105,10 +108,10 @@ fn list_conflicts(map: keymap.Keymap, old_table: OldTable) -> u8 {
   }
 
   claim if succeeds {
-    result == if has_conflict(map, []) { 1 } else { 0 }
+    result == if has_conflict(map, spare) { 1 } else { 0 }
   }
 
-  report = conflicts.Report(map, old_table, [])
+  report = conflicts.Report(map, old_table, spare)
   speak(report.lines())
   if report.conflicts.is_empty() { 0 } else { 1 }
 }
@@ -175,9 +178,9 @@ fn carry_out(command: Command) -> u8 {
       list_reference(map, old_table)
       0
     }
-    :conflicts(file) => {
+    :conflicts(file, options) => {
       (map, old_table) = load(file)
-      list_conflicts(map, old_table)
+      list_conflicts(map, old_table, questions.read_spare(options.spare))
     }
     :how(file, options, goal) => {
       (map, old_table) = load(file)

@@ -9,6 +9,8 @@ const desk: [u8] = embed "../examples/desk.txt"
 const desk_reference: Str = embed "../examples/desk.reference"
 const desk_conflicts: Str = embed "../examples/desk.conflicts"
 const keys: [u8] = embed "../examples/keys.txt"
+const usual: [u8] = embed "../examples/usual.txt"
+const busy: [u8] = embed "../examples/busy.txt"
 
 const reports: List<Text> = [
   "reference desk.bkb",
@@ -17,13 +19,15 @@ const reports: List<Text> = [
   "what desk.bkb 1",
 ]
 
-fn with_desk(scene: fn()) {
+fn with_packed(name: Str, source: [u8], scene: fn()) {
   scenarios.run(main, autostart: false, () => {
-    write_file("desk.txt", desk)
-    expect run_command("pack desk.txt --out desk.bkb") == CommandResult {}
+    write_file("{name}.txt", source)
+    expect run_command("pack {name}.txt --out {name}.bkb") == CommandResult {}
     scene()
   })
 }
+
+fn with_desk(scene: fn()) { with_packed("desk", desk, scene) }
 
 test "the example's reference" with scenarios {
   with_desk(() => {
@@ -150,13 +154,7 @@ test "nothing is listed if the old reader or lookup disagrees" with scenarios {
   })
 }
 
-fn with_keys(scene: fn()) {
-  scenarios.run(main, autostart: false, () => {
-    write_file("keys.txt", keys)
-    expect run_command("pack keys.txt --out keys.bkb") == CommandResult {}
-    scene()
-  })
-}
+fn with_keys(scene: fn()) { with_packed("keys", keys, scene) }
 
 fn answer(lines: [Str], exit_code: u8 = 0) -> CommandResult {
   CommandResult { exit_code, stdout: lines.join("\n") + "\n" }
@@ -247,5 +245,78 @@ test "no answer is given if the old lookup disagrees about the way back" with sc
     OldTable.replay.answer_next([:ignored])
     result = run_command(command)
     expect result.exit_code == 4 and result.stdout == "" and OldTable.replay.calls.size == 2
+  })
+}
+
+test "the count, the numbers and the exit code follow what spare chords leave" with scenarios {
+  with_packed("usual", usual, () => {
+    expect run_command("conflicts usual.bkb --spare 7 --spare 8")
+      == answer(["The file has 0 conflicts."])
+    expect run_command("conflicts usual.bkb --spare 7 --spare 78 --spare 7") == answer(
+      [
+        "The file has 1 conflict.",
+        "Conflict 1. Binding 2, in typing mode, for enter, takes over ordinary typing. It takes 1 chord in typing mode and editor mode. In typing mode, pressing dot 8 will run enter.",
+      ],
+      exit_code: 1,
+    )
+  })
+}
+
+test "a binding on a spare chord is still listed if it's hidden or has an overlap" with scenarios {
+  with_packed("busy", busy, () => {
+    expect run_command("conflicts busy.bkb --spare 7 --spare 8") == answer(
+      [
+        "The file has 4 conflicts.",
+        "Conflict 1. The tables mode has no way back to typing mode. To enter tables mode, press dot 8, then dots 1 5 to enter editor mode, then space with dots 2 3 4 5.",
+        "Conflict 2. Binding 3, in typing mode, for undo, takes over ordinary typing. It takes 1 chord in typing mode and editor mode. In typing mode, pressing dots 7 8 will run undo.",
+        "Conflict 3. The command delete word is hidden. Other bindings take all of its keys.",
+        "Conflict 4. Binding 2, in typing mode, for delete word, is hidden, and never fires. Binding 1 wins because it is shorter. In typing mode, pressing dot 7 will run backspace.",
+        "The file has 1 overlap, which you may have meant.",
+        "Overlap 1. Binding 1, in typing mode, for backspace, is overridden in editor mode. Binding 6 wins because its mode lies above. In editor mode, pressing dot 7 will run outdent.",
+      ],
+      exit_code: 1,
+    )
+    expect run_command("conflicts --spare 87 busy.bkb --spare 8 --spare 7") == answer(
+      [
+        "The file has 3 conflicts.",
+        "Conflict 1. The tables mode has no way back to typing mode. To enter tables mode, press dot 8, then dots 1 5 to enter editor mode, then space with dots 2 3 4 5.",
+        "Conflict 2. The command delete word is hidden. Other bindings take all of its keys.",
+        "Conflict 3. Binding 2, in typing mode, for delete word, is hidden, and never fires. Binding 1 wins because it is shorter. In typing mode, pressing dot 7 will run backspace.",
+        "The file has 1 overlap, which you may have meant.",
+        "Overlap 1. Binding 1, in typing mode, for backspace, is overridden in editor mode. Binding 6 wins because its mode lies above. In editor mode, pressing dot 7 will run outdent.",
+      ],
+      exit_code: 1,
+    )
+  })
+}
+
+test "a spare chord doesn't pass a file that takes all my other typing" with scenarios {
+  with_packed("all", "mode a\ncommand x\nbind a * run x", () => {
+    expect run_command("conflicts all.bkb --spare 1 --spare s --spare s2") == answer(
+      [
+        "The file has 1 conflict.",
+        "Conflict 1. Binding 1, in a mode, for x, takes over ordinary typing. It takes 254 chords in a mode. In a mode, pressing dot 2 will run x.",
+      ],
+      exit_code: 1,
+    )
+  })
+}
+
+test "conflicts refuses spare chords by naming each word at fault" with scenarios {
+  with_packed("usual", usual, () => {
+    expect run_command("conflicts usual.bkb --spare 7 --spare 89")
+      == refusal(`"89" is not a chord such as 14 or s14`)
+    expect run_command("conflicts usual.bkb --spare 7? --spare 8 --spare 7,8") == refusal(
+      `"7?" is not a chord such as 14 or s14, and "7,8" is not a chord such as 14 or s14`
+    )
+  })
+}
+
+test "only conflicts takes spare chords" with scenarios {
+  command =
+    each("reference desk.bkb", "how desk.bkb run undo", "what desk.bkb 7", "pack desk.txt --out x")
+  with_desk(() => {
+    expect run_command("{command} --spare 7")
+      == refusal("unknown option --spare. For help, run chordbook help")
   })
 }

@@ -1,4 +1,5 @@
-// Reads the words of a question. It goes on past one that's at fault, so as to name them all.
+// Reads the words of a question, or the spare chords. It goes on past a word that's at fault, so as
+// to name them all.
 import ./chords { Chord }
 import ./keymap { Action, Keymap, start }
 import ./viewpoint { Viewpoint }
@@ -21,19 +22,32 @@ pub fn read_what(map: Keymap, words: [Text], from: Text?) -> (List<Chord>, Viewp
     result.0.size == words.size and words.size > 0 and result.1.is_true_of(map)
   }
 
-  var faults = List<Text>(), pressed = List<Chord>()
+  var faults = List<Text>()
   if words.is_empty() { faults.push("at least one chord is needed") }
+  pressed = parse_chords(words, edit faults)
+  view = find_viewpoint(map, from, edit faults) else fail Refusal { faults }
+  if not faults.is_empty() { fail Refusal { faults } }
+  (pressed, view)
+}
+
+pub fn read_spare(words: [Text]) -> List<Chord> {
+  var faults = List<Text>()
+  spare = parse_chords(words, edit faults)
+  if not faults.is_empty() { fail Refusal { faults } }
+  Set.of(spare).keys()  // Repeats would slow the check of every binding.
+}
+
+fn parse_chords(words: [Text], edit faults: List<Text>) -> List<Chord> {
+  var parsed = List<Chord>()
   for word in words {
     if parse_chord(word) is some(chord) {
-      pressed.push(chord)
+      parsed.push(chord)
     } else {
       faults.push("\"{word}\" is not a chord such as 14 or s14")
     }
   }
 
-  view = find_viewpoint(map, from, edit faults) else fail Refusal { faults }
-  if not faults.is_empty() { fail Refusal { faults } }
-  (pressed, view)
+  parsed
 }
 
 // As in the source, each key is named at most once, in any order.

@@ -36,6 +36,12 @@ test "$(grep -c 'has no way back to' conflicts)" = 31
 test "$(grep -c 'is trapped in' conflicts)" = $((4065 - 128))
 test "$(head -n 1 conflicts)" = 'The file has 3,999 conflicts.'
 
+# Every binding begins with one of these, but none takes over typing, so nothing changes.
+code=0
+"$PROGRAM" conflicts largest.bkb --spare s8 --spare s1 --spare s18 > spared || code=$?
+test "$code" = 1
+cmp conflicts spared
+
 # The last mode is 120 chords from the second.
 second=$(printf 'm%0254d' 1)
 "$PROGRAM" how largest.bkb run "$(printf 'c%0254d' 31)" --from "$second" > how
