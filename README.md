@@ -24,6 +24,15 @@ Build it with `stet build`, which needs a C compiler. Keep tmp/main.foreign besi
 used, modes that can't be reached and hidden bindings, in that order. Then it lists overlaps, where a
 binding loses keys but isn't hidden. examples/ has the whole output of both.
 
+If you never type with a chord, such as dot 7 for backspace, tell `conflicts` that it's spare:
+
+    tmp/main pack examples/usual.txt --out tmp/usual.bkb
+    tmp/main conflicts tmp/usual.bkb --spare 7 --spare 8
+
+Each `--spare` names one whole chord, so those two don't spare `78`. A binding that takes only spare
+chords isn't listed as taking over typing. If its wildcards take other typing too, it's still listed
+for that.
+
 `how` gives the keys for one command or mode. `what` says what some chords do, which binding does
 it, and which others lose. Write names and chords as in the source, without wildcards. Both start in
 the mode after `--from`, or else in the first.
@@ -50,14 +59,15 @@ src/truth.stet has the words of each line that they cover.
 - `conflicts` has a line for each of the following, calls nothing else a conflict, and exits with 1
   exactly if there is one.
   - A mode that you can get into, where no keys lead back.
-  - A binding whose first chord matches one that would otherwise type, in a mode that has it.
+  - A binding whose first chord matches one that would otherwise type and isn't spare, in a mode
+    that has it. The other kinds of conflict are the same whichever chords are spare.
   - A command that can't be run, or only in a mode with no way back. The line gives the right
     reason: it's trapped, hidden, bound only in unreachable modes, or not bound. A hidden
     command's line says whether it still has keys in a mode that you can't enter.
   - An unreachable mode, which you can't enter and which lies beneath none that you can.
   - A hidden binding, which no keys fire in any mode.
 - Any other binding is listed as an overlap wherever it loses keys, in its own mode or compared with
-  the mode beneath.
+  the mode beneath, even if those keys are spare.
 - `reference` has a line for every command. It says "To run" if any keys run it from the start, and
   gives the same reasons as `conflicts`. Every mode's line says truly whether you can enter it, and
   whether it has a way back.
@@ -101,6 +111,8 @@ but no limit on their time is proved, and nothing is proved of the C code.
   typing, and the modes that are named in a reason.
 - That a question's names and chords are read rightly, and that `what` follows every chord, lists
   the bindings that lose, and says which groups take over typing.
+- That spare chords are read rightly, and change neither the words nor the order of the overlaps and
+  the other kinds of conflict.
 - That a packed file that's too large is refused without being read to its end.
 - The command line, error messages, the other exit codes, and that `pack` is all or nothing.
 
