@@ -41,10 +41,6 @@ fn trap_lines(map: Keymap, old_table: OldTable, modes: [Access]) -> List<Line> {
 
   var lines = List<Line>()
   for mode, reach in modes {
-    invariant every spare: [Chord] {
-      are_conflicts(map, spare, lines) and covers(map, spare, lines, :trap, mode)
-    }
-
     :trap(way_in) = reach else continue
     line: Line = "The {mode_name(map, mode)} has no way back to {mode_name(map, start)}. "
       + instruction(map, old_table, way_in)

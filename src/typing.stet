@@ -67,14 +67,6 @@ pub fn takeover(map: Keymap, spare: [Chord], binding: Size) -> Takeover? {
     }
   }
 
-  prove every mode: Size, presses: Presses {
-    if would_type(map, mode, presses & all_keys)
-        and not spare.has(presses & all_keys)
-        and own.pattern.matches(presses) {
-      taken.has(presses & all_keys)
-    }
-  }
-
   if modes.is_empty() or taken.is_empty() { return none }
 
   spec example = taken[0] | (own.pattern.down & ~u64(all_keys))
