@@ -52,43 +52,47 @@ with 2 if main.foreign is missing.
 
 ## What's proved
 
-These hold of what's printed, for any bindings that have been read, whenever a report finishes. They
-take as given FORMAT.md's rule for which binding wins, as `fires` in src/winners.stet states it.
-src/truth.stet has the words of each line that they cover.
+These rules hold for any bindings that have been read, whenever the program gives an answer. They
+take as given FORMAT.md's rules for which binding wins and which chords type. A trap is a mode that
+you can enter, from which no keys lead back to the first mode.
 
 - `conflicts` has a line for each of the following, calls nothing else a conflict, and exits with 1
-  exactly if there is one.
-  - A mode that you can get into, where no keys lead back.
-  - A binding whose first chord matches one that would otherwise type and isn't spare, in a mode
-    that has it. The other kinds of conflict are the same whichever chords are spare.
-  - A command that can't be run, or only in a mode with no way back. The line gives the right
-    reason: it's trapped, hidden, bound only in unreachable modes, or not bound. A hidden
-    command's line says whether it still has keys in a mode that you can't enter.
+  exactly if there is one. Spare chords matter only to the second.
+  - A trap.
+  - A binding that takes over typing: it can begin with a chord that isn't spare, and that would
+    otherwise type in a mode that has the binding.
+  - A command that can't be run, or only in a trap. The line gives the right reason: it's trapped,
+    hidden, bound only in unreachable modes, or not bound. A hidden command's line says whether it
+    still has keys in a mode that you can't enter.
   - An unreachable mode, which you can't enter and which lies beneath none that you can.
   - A hidden binding, which no keys fire in any mode.
-- Any other binding is listed as an overlap wherever it loses keys, in its own mode or compared with
-  the mode beneath, even if those keys are spare.
-- `reference` has a line for every command. It says "To run" if any keys run it from the start, and
-  gives the same reasons as `conflicts`. Every mode's line says truly whether you can enter it, and
-  whether it has a way back.
+- A binding that isn't hidden is listed as an overlap if it loses keys in its own mode. It's also
+  listed for each higher mode where it loses more. That holds even if those keys are spare.
+- `reference` has a line for every command. It says "To run" if any keys run it from the first mode,
+  and gives the same reasons as `conflicts`. Every mode's line says truly whether you can enter it
+  and, if so, whether it has a way back.
 - `how` says "You cannot", and exits with 1, exactly if no keys do it from your mode. It adds the
   reference's reason exactly if the command can't be run from the first mode either.
-- `how` begins with a warning exactly if your mode is a trap, and then one exactly if there are keys
-  but all of them leave you with no way back to your mode.
+- `how` gives two warnings before its answer, each exactly when it's true. One is that your mode is
+  a trap. The other is that every way to do what you asked leaves you with no way back to your mode.
+- `what` warns you first if your mode is a trap, or if its chords stop where there's no way back to
+  your mode, even partway through a sequence. Finding where they stop is only replayed and tested.
+  That it gives no false warning, and prints the answer that it worked out, is only tested.
 
-`what` is proved to put the right warnings before its answer, given where its chords stop. That
-includes an unfinished sequence that can only end with no way back. Finding where they stop is only
-replayed and tested, and printing the answer is only tested.
+The next rules are proved of the keys that the program finds. Putting those keys into words, on the
+right line, is only tested.
 
-The proofs about key sequences stop before the keys are put into words.
-
-- Each sequence that's found for a command, a way in or a way back works, and runs no other command
-  on its way. A command's ends in a mode with no way back only if it can't be run in a reachable
-  mode that has one. For `how`, all of that is from your mode, and back to it.
+- The keys for a command, a way in or a way back work, and run no other command on their way.
+- A command's keys leave you with no way back only if every way to run it does. For `how`, that
+  means from your mode, and back to it.
 - The example for a hidden binding or an overlap matches that binding, and fires another.
 
-No file makes the new reader crash. The searches for keys, routes and overlaps always come to an end,
-but no limit on their time is proved, and nothing is proved of the C code.
+Decoding a packed file never crashes, whatever its bytes are. That the rest of the program doesn't
+crash, and answers every good file and question, is only tested. The searches for keys, routes and
+overlaps always come to an end, but no limit on their time is proved. Nothing is proved of the C code.
+
+`fires` in src/winners.stet states which binding wins, and src/truth.stet has the words of each line
+that the proofs cover.
 
 ## What's checked on every run
 
@@ -99,7 +103,7 @@ but no limit on their time is proved, and nothing is proved of the C code.
 
 ## What's only tested
 
-- That the old lookup follows that rule. Small generated files are tried on it with every
+- That the old lookup follows FORMAT.md. Small generated files are tried on it with every
   combination of the keys that they name, and compared with the reports. Larger ones, with all nine
   keys and 32 modes, are tried with a sample of keys.
 - That the new reader gives the bindings that were written, and takes the same files as the old one.
