@@ -2,10 +2,7 @@
 
 ## Open questions
 
-- Should one spare chord excuse a binding whose wildcards also take chords that aren't spare? With
-  `--spare 7`, the binding `78?` still takes dots 7 8, and `*` takes all other typing. The ticket says
-  that a binding whose first chord matches a spare chord is no longer listed, but rule 4 says that I
-  am told. Rule 4 is kept, so it's listed until every typing chord that it takes is spare.
+None.
 
 ## Rules that must always hold
 
@@ -57,6 +54,8 @@
   written, and a bad one is refused, as for `what`. It may be repeated, or used by no binding.
 - A binding isn't listed as taking over typing if every typing chord that its first chord matches is
   spare. If only some are, its line counts just the others, and its example is one of those.
+- So one spare chord doesn't excuse a wildcard. With `--spare 7`, the binding `78?` is still listed
+  for dots 7 8, and `*` for all other typing.
 - Spare chords change no overlap, and no other kind of conflict except in its number. The count, the
   numbers and the exit code follow the conflicts that are left.
 
