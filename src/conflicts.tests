@@ -270,3 +270,26 @@ test "a hidden binding or an overlap names the binding that wins its example, an
     }
   }
 }
+
+test "an example that enters a trap has a warning just before its keys" {
+  expect takeovers_of("mode typing\nmode tables silent\nbind typing 78 enter tables") == [
+    "It takes 1 chord in typing mode. "
+      + "These keys leave you in tables mode, which has no way back to typing mode. "
+      + "In typing mode, pressing dots 7 8 will enter tables mode.",
+  ]
+}
+
+test "an example that starts a sequence has a warning if every way to go on enters a trap" {
+  (bindings, is_warned) = each(
+    ("bind a 7 * enter trap", true),
+    ("bind a 7 s* enter trap\nbind a 7 * * enter trap", true),
+    ("bind a 7 * enter trap\nbind a 7 1 enter a", true),
+    ("bind a 7 1 enter a\nbind a 7 * enter trap", false),
+    ("bind a 7 s* enter trap", false),
+  )
+  warning = "These keys leave you in an unfinished sequence, which has no way back to a mode. "
+  expect takeovers_of("mode a\nmode trap\n{bindings}")[0]
+    == "It takes 1 chord in a mode. "
+      + (if is_warned { warning } else { "" })
+      + "In a mode, pressing dot 7 will start a sequence."
+}
