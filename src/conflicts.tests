@@ -1,8 +1,8 @@
 import random
 import ./legacy { Legacy }
 import ./worlds {
-  Trial, between, distances, follow, heard_chord, keymap_of, number_between, random_source,
-  random_spare, source_of, too_far, try_everything, wide_keymap,
+  Trial, between, distances, endings, follow, heard_chord, keymap_of, mode_number, number_between,
+  random_source, random_spare, source_of, too_far, try_everything, wide_keymap,
 }
 
 fn report_of(source: Str, spare: [Chord] = []) -> Report {
@@ -292,4 +292,51 @@ test "an example that starts a sequence has a warning if every way to go on ente
     == "It takes 1 chord in a mode. "
       + (if is_warned { warning } else { "" })
       + "In a mode, pressing dot 7 will start a sequence."
+}
+
+// Tries the keys of every line on the old lookup, to see which warning has to come before them.
+fn expect_warnings(source: Str, spare: [Chord]) {
+  trials = try_everything(source)
+  chords = distances(trials, source.count("mode "))
+  is_trap = List.filled_by(chords.size, at => chords[0][at] < too_far and chords[at][0] == too_far)
+  old_table = OldTable.load(Legacy.pack(source))
+  for line in report_of(source, spare).lines() {
+    if line.cut_text(", pressing ") is (opening, some(rest)) {
+      mode = number_between(line, ". In m", " ")
+      presses = rest.cut_text(" will ").0.split_text(", then ").map(heard_chord)
+      answers = endings(trials, mode, presses)
+      warning = if not answers.all(
+        answer => answer is :entered(firing) and is_trap[mode_number(firing.target)]
+      ) {
+        ""
+      } else if old_table.replay(mode, presses).last() is some(:entered(firing)) {
+        "These keys leave you in {firing.target} mode, which has no way back to m0 mode. "
+      } else {
+        "These keys leave you in an unfinished sequence, which has no way back to m0 mode. "
+      }
+
+      expect opening.ends_with(". {warning}In m{mode} mode")
+      expect line.count("no way back") == warning.count("no way back")
+    } else if line.cut_text(", press ") is (opening, some(keys)) {
+      presses = keys.trim_suffix(".").split_text(", then ").map(step => step.cut_text(" to ").0)
+      var end = "m0"
+      for answer in old_table.replay(0, presses.map(heard_chord)) {
+        if answer is :entered(firing) { end = firing.target }
+      }
+
+      expect is_trap[mode_number(end)]
+        == opening.replace(", which", "").contains("{end} mode has no way back")
+    }
+  }
+}
+
+test "keys have a warning earlier on their line just if they lead into a trap" (seed: u64) {
+  expect_warnings(random_source(seed), random_spare(seed))
+}
+
+test "the same holds with a catch-all for a dead end, in any mode" (seed: u64) {
+  source = random_source(seed)
+  end = source.count("mode ")
+  keys = each("* *", "1 * *", "1 s*")
+  expect_warnings("{source}mode m{end}\nbind m{seed % u64(end)} {keys} enter m{end}\n", [])
 }

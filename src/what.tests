@@ -1,8 +1,8 @@
 import random
 import ./legacy { Legacy }
 import ./worlds {
-  Trial, between, distances, expect_frame, heard_chord, keymap_of, mode_number, random_presses,
-  random_source, too_far, try_everything,
+  Trial, between, distances, endings, expect_frame, heard_chord, keymap_of, mode_number,
+  random_presses, random_source, too_far, try_everything,
 }
 
 fn ask(source: Str, home: Size, pressed: [Chord]) -> List<Line> {
@@ -58,15 +58,9 @@ fn is_cornered(
   mode: Size,
   begun: [Chord],
 ) -> Bool {
-  // In a trial, dot 3 stands for dots 3 to 8.
-  tried = begun.map(chord => Chord((chord & 0x103) | if (chord & 0xfc) == 0 { 0 } else { 4 }))
-  trials
-    .filter(trial => trial.mode == mode and trial.presses.first_items(tried.size) == tried)
-    .all(trial => match trial.answer {
-      :waiting => true
-      :entered(firing) => chords[mode_number(firing.target)][home] == too_far
-      :ran(_) | :typed | :ignored => false
-    })
+  endings(trials, mode, begun).all(answer => {
+    answer is :entered(firing) and chords[mode_number(firing.target)][home] == too_far
+  })
 }
 
 test "before a catch-all for a trap, the warning comes just if the old lookup has no way out" (

@@ -168,6 +168,16 @@ pub fn try_everything(source: Str) -> List<Trial> {
   trials
 }
 
+// What the old lookup did in the end, in each trial that is or goes on from these chords.
+pub fn endings(trials: [Trial], mode: Size, begun: [Chord]) -> List<Answer> {
+  // In a trial, dot 3 stands for dots 3 to 8.
+  tried = begun.map(chord => Chord((chord & 0x103) | if (chord & 0xfc) == 0 { 0 } else { 4 }))
+  trials
+    .filter(trial => trial.mode == mode and trial.presses.first_items(tried.size) == tried)
+    .map(trial => trial.answer)
+    .filter(answer => answer is not :waiting)
+}
+
 pub fn mode_number(name: Str) -> Size {
   name[1..].to_int() else panic("modes are named m0 and so on")
 }
