@@ -18,6 +18,7 @@ None.
    what the answer says, and nothing else.
 8. `how` says that I cannot only if no keys do it from my mode.
 9. If an answer's keys leave me unable to return to my mode, I hear so before I hear any keys.
+10. If keys listed in `conflicts` would lead me into a trap, I hear so earlier on that line.
 
 ## Other rules
 
@@ -30,8 +31,13 @@ None.
 - A command's sequence in `reference` starts in the first mode. It stays out of traps if it can, and
   then has the fewest chords. A tie goes to the one with fewer keys, among those that were found.
 - A wildcard key is listed only if the binding wouldn't win without it.
-- A trap's warning is spoken before the keys that lead into it. An example in `conflicts` doesn't
-  repeat it, since traps are at the top of that list.
+- A trap's warning is spoken before the keys that lead into it.
+- If the example of a takeover, a hidden binding or an overlap enters a trap, "These keys leave you
+  in tables mode, which has no way back to typing mode." comes just before it, on the same line. The
+  mode named last is always the first, whatever mode the example starts in. If it starts a sequence,
+  and every way to go on enters a trap, the warning names "an unfinished sequence" instead.
+- No other example gets a warning. So there's none for one that only runs a command inside a trap,
+  or that leads to a mode that can't be entered from the first.
 - A command with no binding is called unreachable.
 - A command that can't be run is called hidden if a reachable mode has or inherits any of its
   bindings, even if its others are in modes that can't be reached.

@@ -22,7 +22,8 @@ Build it with `stet build`, which needs a C compiler. Keep tmp/main.foreign besi
 
 `conflicts` lists modes with no way back, bindings that take over typing, commands that can't be
 used, modes that can't be reached and hidden bindings, in that order. Then it lists overlaps, where a
-binding loses keys but isn't hidden. examples/ has the whole output of both.
+binding loses keys but isn't hidden. If a line's keys lead into a trap, it warns you before them.
+examples/ has the whole output of both.
 
 If you never type with a chord, such as dot 7 for backspace, tell `conflicts` that it's spare:
 
@@ -86,6 +87,8 @@ right line, is only tested.
 - A command's keys leave you with no way back only if every way to run it does. For `how`, that
   means from your mode, and back to it.
 - The example for a hidden binding or an overlap matches that binding, and fires another.
+- An example in `conflicts` is given a warning exactly if it enters a trap, or starts a sequence
+  that can only end by entering one. The warning names that trap or the sequence, and the first mode.
 
 Decoding a packed file never crashes, whatever its bytes are. That the rest of the program doesn't
 crash, and answers every good file and question, is only tested. The searches for keys, routes and
@@ -109,6 +112,8 @@ that the proofs cover.
 - That the new reader gives the bindings that were written, and takes the same files as the old one.
 - That the spoken words name the keys that were replayed, and that a line has the sequence that
   belongs there, such as the way back and not the way in. Tests turn the words back into chords.
+- That each line of `conflicts` has the warning that belongs to its keys, before them. Tests press
+  those keys on the old lookup, with every way to go on.
 - That a sequence has the fewest chords, that conflicts come once each and in order, and that no
   overlap is made up.
 - The rest of each line, such as which binding wins and why, how many chords a binding takes from

@@ -1,6 +1,6 @@
 // The spoken list of conflicts, with the most serious first.
 import ./chords { Chord }
-import ./directions { Directions }
+import ./examples { first_chord_example, move_example }
 import ./keymap { Binding, Keymap, start }
 import ./legacy { OldTable }
 import ./losses { Loss, are_all_losses, find_losses }
@@ -24,11 +24,11 @@ pub fn Report.new(map: Keymap, old_table: OldTable, spare: [Chord]) -> Report {
   found = Survey(map)
   losses = find_losses(map, found.moves)
   conflicts = trap_lines(map, old_table, found.modes)
-    + takeover_lines(map, old_table, spare)
+    + takeover_lines(map, old_table, found.modes, spare)
     + lost_command_lines(map, old_table, found.commands)
     + lost_mode_lines(map, found.modes)
-    + hidden_binding_lines(map, old_table, losses)
-  Report { conflicts, overlaps: overlap_lines(map, old_table, losses) }
+    + hidden_binding_lines(map, old_table, found.modes, losses)
+  Report { conflicts, overlaps: overlap_lines(map, old_table, found.modes, losses) }
 }
 
 fn trap_lines(map: Keymap, old_table: OldTable, modes: [Access]) -> List<Line> {
@@ -54,15 +54,16 @@ fn trap_lines(map: Keymap, old_table: OldTable, modes: [Access]) -> List<Line> {
   lines
 }
 
-fn takeover_lines(map: Keymap, old_table: OldTable, spare: [Chord]) -> List<Line> {
+fn takeover_lines(map: Keymap, old_table: OldTable, modes: [Access], spare: [Chord]) -> List<Line> {
+  proved require are_all_modes(map, start, modes)
   claim if succeeds {
     are_conflicts(map, spare, result) and covers(map, spare, result, :takeover, map.bindings.size)
   }
 
-  var lines = List<Line>()
+  var lines = List<Line>(), known = FirstChordExamples()
   for binding in 0..map.bindings.size {
     taking = takeover(map, spare, binding) else continue
-    lines.push(takeover_line(map, old_table, taking))
+    lines.push(takeover_line(map, old_table, modes, taking, edit known))
   }
 
   lines
@@ -99,8 +100,13 @@ fn lost_mode_lines(map: Keymap, modes: [Access]) -> List<Line> {
   lines
 }
 
-fn hidden_binding_lines(map: Keymap, old_table: OldTable, losses: [Loss]) -> List<Line> {
-  proved require are_all_losses(map, losses)
+fn hidden_binding_lines(
+  map: Keymap,
+  old_table: OldTable,
+  modes: [Access],
+  losses: [Loss],
+) -> List<Line> {
+  proved require are_all_modes(map, start, modes) and are_all_losses(map, losses)
   claim if succeeds {
     every spare: [Chord] {
       are_conflicts(map, spare, result)
@@ -116,14 +122,14 @@ fn hidden_binding_lines(map: Keymap, old_table: OldTable, losses: [Loss]) -> Lis
       }
     }
 
-    if loss.extent is :hidden { lines.push(loss_line(map, old_table, loss)) }
+    if loss.extent is :hidden { lines.push(loss_line(map, old_table, modes, loss)) }
   }
 
   lines
 }
 
-fn overlap_lines(map: Keymap, old_table: OldTable, losses: [Loss]) -> List<Line> {
-  proved require are_all_losses(map, losses)
+fn overlap_lines(map: Keymap, old_table: OldTable, modes: [Access], losses: [Loss]) -> List<Line> {
+  proved require are_all_modes(map, start, modes) and are_all_losses(map, losses)
   claim if succeeds { covers_overlaps(map, result) }
 
   var lines = List<Line>()
@@ -136,7 +142,7 @@ fn overlap_lines(map: Keymap, old_table: OldTable, losses: [Loss]) -> List<Line>
       }
     }
 
-    if loss.extent is not :hidden { lines.push(loss_line(map, old_table, loss)) }
+    if loss.extent is not :hidden { lines.push(loss_line(map, old_table, modes, loss)) }
   }
 
   lines
@@ -176,12 +182,22 @@ pub fn Report.lines(self) -> List<Line> {
   lines
 }
 
-fn takeover_line(map: Keymap, old_table: OldTable, taking: Takeover) -> Line {
+// Thousands of sequences may begin with one chord in one mode, and its warning takes a search.
+type FirstChordExamples = Map<(Size, Chord), Text>
+
+fn takeover_line(
+  map: Keymap,
+  old_table: OldTable,
+  modes: [Access],
+  taking: Takeover,
+  edit known: FirstChordExamples,
+) -> Line {
+  proved require are_all_modes(map, start, modes)
   claim if succeeds { announces(map, result, :takeover, taking.binding) }
 
-  modes = spoken_list(taking.modes.map(mode => mode_name(map, mode)))
+  names = spoken_list(taking.modes.map(mode => mode_name(map, mode)))
   var line = "{binding_name(map, taking.binding)} takes over ordinary typing. "
-    + "It takes {taking.taken.size.with_noun("chord", "chords")} in {modes}. "
+    + "It takes {taking.taken.size.with_noun("chord", "chords")} in {names}. "
 
   mode = taking.modes[0]
   chord = taking.taken[0]
@@ -190,14 +206,17 @@ fn takeover_line(map: Keymap, old_table: OldTable, taking: Takeover) -> Line {
       line += "Binding {move.binding + 1} takes the following chord too. "
     }
 
-    line + Directions.for_moves(map, old_table, [move]).example(map)
+    line + move_example(map, old_table, modes, move)
   } else {
-    line + Directions.for_first_chord(old_table, mode, chord).example(map)
+    line + known.get_or_insert_by(
+      (mode, chord),
+      () => first_chord_example(map, old_table, modes, mode, chord),
+    )
   }
 }
 
-fn loss_line(map: Keymap, old_table: OldTable, loss: Loss) -> Line {
-  proved require loss.is_true_of(map)
+fn loss_line(map: Keymap, old_table: OldTable, modes: [Access], loss: Loss) -> Line {
+  proved require are_all_modes(map, start, modes) and loss.is_true_of(map)
   claim if succeeds {
     if loss.extent is :hidden {
       announces(map, result, :hidden_binding, loss.binding)
@@ -215,7 +234,7 @@ fn loss_line(map: Keymap, old_table: OldTable, loss: Loss) -> Line {
 
   "{binding_name(map, loss.binding)} {fate}. "
     + "{verdict(map, loss.instead.binding, loss.binding)} "
-    + Directions.for_moves(map, old_table, [loss.instead]).example(map)
+    + move_example(map, old_table, modes, loss.instead)
 }
 
 pub fn verdict(map: Keymap, rival: Size, loser: Size) -> Text {

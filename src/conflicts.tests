@@ -121,7 +121,8 @@ test "a sequence is hidden by a shorter binding from the mode beneath" {
   expect report.conflicts == [
     "The b mode has no way back to a mode. To enter b mode, press space with dot 1.",
     "Binding 2, in b mode, for entering a mode, is hidden, and never fires. Binding 1 wins "
-      + "because it is shorter. In b mode, pressing space with dot 1 will enter b mode.",
+      + "because it is shorter. These keys leave you in b mode, which has no way back to a mode. "
+      + "In b mode, pressing space with dot 1 will enter b mode.",
   ]
 }
 
@@ -155,7 +156,8 @@ test "a binding that enters a mode can take over typing, and a silent upper mode
   expect report_of("mode a\nmode b over a silent\nbind a 1 enter b").conflicts == [
     "The b mode has no way back to a mode. To enter b mode, press dot 1.",
     "Binding 1, in a mode, for entering b mode, takes over ordinary typing. "
-      + "It takes 1 chord in a mode. In a mode, pressing dot 1 will enter b mode.",
+      + "It takes 1 chord in a mode. These keys leave you in b mode, which has no way back to a mode. "
+      + "In a mode, pressing dot 1 will enter b mode.",
   ]
 }
 
@@ -292,6 +294,20 @@ test "an example that starts a sequence has a warning if every way to go on ente
     == "It takes 1 chord in a mode. "
       + (if is_warned { warning } else { "" })
       + "In a mode, pressing dot 7 will start a sequence."
+}
+
+test "the warning depends on the mode that's entered, and not on where the example starts" {
+  (binding, is_warned) = each(
+    ("lost 1 enter trap", true),
+    ("lost 1 * enter trap", true),
+    ("trap 1 enter trap", true),
+    ("lost 1 enter lost", false),
+    ("lost 1 * enter lost", false),
+    ("trap 1 run x", false),
+    ("trap 1 2 enter trap", false),
+  )
+  source = "mode a\nmode trap\nmode lost\ncommand x\nbind a s1 enter trap\nbind {binding}"
+  expect takeovers_of(source)[0].contains("which has no way back to a mode. In ") == is_warned
 }
 
 // Tries the keys of every line on the old lookup, to see which warning has to come before them.

@@ -4,7 +4,7 @@ import ./chords { Chord, space, unpack }
 import ./groups { Group }
 import ./keymap { Keymap }
 import ./legacy { Answer, Firing, OldTable }
-import ./speech { mode_name, spoken_name }
+import ./speech { mode_name, mode_words, spoken_name }
 import ./winners { Move }
 
 // Chords that are pressed in a mode, and the old lookup's answer to each.
@@ -108,7 +108,11 @@ fn replayed(old_table: OldTable, mode: Size, presses: [Chord], expected: [Answer
 // For a listener who knows which mode to start in.
 pub fn Directions.instruction(self) -> Text { "To {@goal()}, press {@keys()}." }
 
-pub fn Directions.example(self, map: Keymap) -> Text { @promise(map, @goal()) }
+pub fn Directions.example(self, map: Keymap) -> Text {
+  claim result.bytes.starts_with("In " + mode_words(map, @mode) + ", pressing ")
+
+  @promise(map, @goal())
+}
 
 // Like an example, for chords that the listener chose, and may stop anywhere in a sequence.
 pub fn Directions.account(self, map: Keymap) -> Text {

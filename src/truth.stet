@@ -1,6 +1,6 @@
 // What is true of a file, and the words that have to say so, for claims. It's all worded apart from
 // the code that writes the reports and answers, which it checks.
-import ./chords { Chord, Pattern, Presses, is_pressable }
+import ./chords { Chord, Pattern, Presses, all_keys, is_pressable }
 import ./keymap { Action, Keymap, start }
 import ./losses { loses }
 import ./routes { can_reach }
@@ -22,9 +22,13 @@ pub spec fn subject_count(map: Keymap, kind: Kind) -> Int {
   }
 }
 
+pub spec fn is_trap(map: Keymap, mode: Size) -> Bool {
+  can_reach(map, start, mode) and not can_reach(map, mode, start)
+}
+
 pub spec fn is_conflict(map: Keymap, spare: [Chord], kind: Kind, subject: Size) -> Bool {
   subject < subject_count(map, kind) and match kind {
-    :trap => can_reach(map, start, subject) and not can_reach(map, subject, start)
+    :trap => is_trap(map, subject)
     :takeover => takes_typing(map, spare, subject)
     :lost_command => every mode: Size {
       if can_run_in(map, mode, subject) { not can_reach(map, mode, start) }
@@ -112,6 +116,31 @@ pub spec fn announces_overlap(map: Keymap, line: [u8], mode: Size, binding: Size
   }
 
   line.starts_with(binding_words(map, binding) + fate + mode_words(map, mode))
+}
+
+// The text begins with an example's mode, after a warning of the place that's given, if any is.
+pub spec fn begins_example(map: Keymap, text: [u8], mode: Size, warned_of: [u8]) -> Bool {
+  opening = "In " + mode_words(map, mode) + ", pressing "
+  if warned_of.size == 0 { return text.starts_with(opening) }
+  text.starts_with(
+    "These keys leave you in "
+      + warned_of
+      + ", which has no way back to "
+      + mode_words(map, start)
+      + ". "
+      + opening
+  )
+}
+
+// Whatever is pressed after this chord, it fires a binding that enters a trap.
+pub spec fn can_only_end_in_traps(map: Keymap, mode: Size, chord: Chord) -> Bool {
+  every presses: Presses {
+    if (presses & all_keys) == chord and is_pressable(presses, 4) {
+      any binding, own in map.bindings {
+        fires(map, mode, binding, presses) and own.action is :enter(end) and is_trap(map, end)
+      }
+    }
+  }
 }
 
 // Each command has a line, after two opening lines. After one more, so does each mode.
