@@ -66,6 +66,23 @@ test "dots are free after the first chord, and in a silent mode until one that t
     == ["It takes 1 chord in c mode and d mode. In c mode, pressing dot 1 will run x."]
 }
 
+test "a mode that's only inherited has no typing to take over, but an unreachable one has" {
+  source = """
+    mode typing
+    mode keys
+    mode review over keys silent
+    command next-line
+    bind typing s1 enter review
+    bind review s2 enter typing
+    bind keys 4 run next-line
+    """
+  expect report_of(source).conflicts == []
+  expect takeovers_of(source.replace(" silent", "") + "\nmode math over keys") == [
+    "It takes 1 chord in review mode and math mode. "
+      + "In review mode, pressing dot 4 will run next line.",
+  ]
+}
+
 test "two bindings that take the same chord are both reported" {
   expect takeovers_of("mode a\ncommand x\nbind a 1 2 run x\nbind a 1 run x") == [
     "It takes 1 chord in a mode. Binding 2 takes the following chord too. "
