@@ -185,11 +185,12 @@ fn expected_openings(map: Keymap, spare: [Chord], trials: [Trial]) -> List<Text>
   reached = modes.filter(mode => chords[0][mode] < too_far)
   traps = reached.filter(mode => chords[mode][0] == too_far)
   in_use = reached.flat_map(mode => [mode] + map.modes[mode].beneath)
+  only_inherited = in_use.filter(mode => not reached.has(mode))
 
   var openings =
     traps.map(mode => "The m{mode} mode has no way back to m0 mode. To enter m{mode} mode, press ")
   for at, binding in map.bindings {
-    if expected_takeover(map, spare, binding) is some(extent) {
+    if expected_takeover(map, spare, only_inherited, binding) is some(extent) {
       openings.push(
         "{expected_subject(at, binding)} takes over ordinary typing. It takes {extent}. "
       )
@@ -238,13 +239,19 @@ fn expected_subject(at: Size, binding: keymap.Binding) -> Text {
   }
 }
 
-fn expected_takeover(map: Keymap, spare: [Chord], binding: keymap.Binding) -> Text? {
+fn expected_takeover(
+  map: Keymap,
+  spare: [Chord],
+  only_inherited: [Size],
+  binding: keymap.Binding,
+) -> Text? {
   down = binding.pattern.down & 511
   count = List
     .filled_by(256, at => u64(at + 1))
     .count(chord => (chord & (down | binding.pattern.up)) == down and not spare.has(chord))
   var names = List<Text>()
   for at, mode in map.modes {
+    if only_inherited.has(at) { continue }
     if not mode.is_silent and (at == binding.mode or mode.beneath.has(binding.mode)) {
       names.push("m{at} mode")
     }

@@ -1,6 +1,8 @@
 // Bindings that take over ordinary typing.
 import ./chords { Chord, Presses, all_keys, space }
-import ./keymap { Keymap }
+import ./keymap { Keymap, start }
+import ./routes { can_reach }
+import ./survey { is_in_reach }
 import ./winners { applies }
 
 // Because of the binding, none of these chords types in any of these modes. That includes a binding
@@ -21,9 +23,16 @@ pub fn types_if_unbound(map: Keymap, mode: Size, chord: Chord) -> Bool {
   not map.modes[mode].is_silent and chord <= space
 }
 
+// Nobody types in a mode that's only inherited. An unreachable mode counts, since it's a conflict
+// of its own, and is likely to be given a way in.
+spec fn typing_counts_in(map: Keymap, mode: Size) -> Bool {
+  can_reach(map, start, mode) or not is_in_reach(map, mode)
+}
+
 pub spec fn takes_typing(map: Keymap, spare: [Chord], binding: Size) -> Bool {
   binding < map.bindings.size and any mode: Size, presses: Presses {
     would_type(map, mode, presses & all_keys)
+      and typing_counts_in(map, mode)
       and not spare.has(presses & all_keys)
       and applies(map, mode, binding, presses)
   }
@@ -34,6 +43,7 @@ pub fn takeover(map: Keymap, spare: [Chord], binding: Size) -> Takeover? {
   claim (result is not none) == takes_typing(map, spare, binding)
   claim every mode: Size, presses: Presses {
     if would_type(map, mode, presses & all_keys)
+        and typing_counts_in(map, mode)
         and not spare.has(presses & all_keys)
         and applies(map, mode, binding, presses) {
       result is some(found) and found.modes.has(mode) and found.taken.has(presses & all_keys)
@@ -45,7 +55,9 @@ pub fn takeover(map: Keymap, spare: [Chord], binding: Size) -> Takeover? {
       and found.modes.size > 0
       and found.taken.size > 0
       and (every mode in found.modes {
-        mode < map.modes.size and map.has_layer(mode, map.bindings[binding].mode)
+        mode < map.modes.size
+          and typing_counts_in(map, mode)
+          and map.has_layer(mode, map.bindings[binding].mode)
       })
       and every chord in found.taken {
         map.bindings[binding].pattern.begins_with(chord)
