@@ -11,7 +11,7 @@ None.
 2. If any keys can run a command, I am given some. Nothing that works is called hidden or
    unreachable.
 3. If I can get into a mode and can't get back, I am told.
-4. If a binding takes a chord that I would type with, I am told.
+4. If a binding takes a chord that I would type with, in a mode that I can enter, I am told.
 5. Everything makes sense read aloud, with no columns and no color.
 6. The new reader takes the files that the old one takes, and refuses the rest.
 7. From my mode, every key sequence in an answer of `how` or `what` does in the old module exactly
@@ -41,8 +41,11 @@ None.
 - A command with no binding is called unreachable.
 - A command that can't be run is called hidden if a reachable mode has or inherits any of its
   bindings, even if its others are in modes that can't be reached.
-- A mode that can't be entered is no conflict if it lies beneath one that can.
-- A binding that takes over typing is reported even if it's hidden, or its mode can't be reached.
+- A mode that can't be entered is no conflict if it lies beneath one that can, and has no typing to
+  take over. It's left out of a takeover's modes, the example starts in the first that's left, and
+  the takeover is dropped if none is.
+- A binding that takes over typing is reported even if it's hidden, or only takes typing in a mode
+  that `conflicts` calls unreachable.
 - A hidden binding or an overlap comes with one example, and the binding that wins there. Other
   bindings may take its other keys.
 - A binding that a higher mode overrides is an overlap, even if every mode that can be entered

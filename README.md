@@ -61,7 +61,8 @@ you can enter, from which no keys lead back to the first mode.
   exactly if there is one. Spare chords matter only to the second.
   - A trap.
   - A binding that takes over typing: it can begin with a chord that isn't spare, and that would
-    otherwise type in a mode that has the binding.
+    otherwise type in a mode that has the binding. Every mode that you can enter counts, and so does
+    an unreachable one. A mode that you can't enter, but that lies beneath one that you can, doesn't.
   - A command that can't be run, or only in a trap. The line gives the right reason: it's trapped,
     hidden, bound only in unreachable modes, or not bound. A hidden command's line says whether it
     still has keys in a mode that you can't enter.

@@ -62,7 +62,7 @@ fn takeover_lines(map: Keymap, old_table: OldTable, modes: [Access], spare: [Cho
 
   var lines = List<Line>(), known = FirstChordExamples()
   for binding in 0..map.bindings.size {
-    taking = takeover(map, spare, binding) else continue
+    taking = takeover(map, modes, spare, binding) else continue
     lines.push(takeover_line(map, old_table, modes, taking, edit known))
   }
 

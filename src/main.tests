@@ -11,6 +11,9 @@ const desk_conflicts: Str = embed "../examples/desk.conflicts"
 const keys: [u8] = embed "../examples/keys.txt"
 const usual: [u8] = embed "../examples/usual.txt"
 const busy: [u8] = embed "../examples/busy.txt"
+const traps: [u8] = embed "../examples/traps.txt"
+const traps_conflicts: Str = embed "../examples/traps.conflicts"
+const layers: [u8] = embed "../examples/layers.txt"
 
 const reports: List<Text> = [
   "reference desk.bkb",
@@ -318,5 +321,19 @@ test "only conflicts takes spare chords" with scenarios {
   with_desk(() => {
     expect run_command("{command} --spare 7")
       == refusal("unknown option --spare. For help, run chordbook help")
+  })
+}
+
+test "each kind of example warns of a trap, and no takeover names an inherited mode"
+    with scenarios {
+  with_packed("traps", traps, () => {
+    expect run_command("conflicts traps.bkb")
+      == CommandResult { exit_code: 1, stdout: traps_conflicts }
+  })
+}
+
+test "conflicts passes a file that only takes typing that nobody can do" with scenarios {
+  with_packed("layers", layers, () => {
+    expect run_command("conflicts layers.bkb") == answer(["The file has 0 conflicts."])
   })
 }

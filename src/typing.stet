@@ -2,7 +2,7 @@
 import ./chords { Chord, Presses, all_keys, space }
 import ./keymap { Keymap, start }
 import ./routes { can_reach }
-import ./survey { is_in_reach }
+import ./survey { Access, are_all_modes, is_in_reach, is_in_use }
 import ./winners { applies }
 
 // Because of the binding, none of these chords types in any of these modes. That includes a binding
@@ -38,8 +38,9 @@ pub spec fn takes_typing(map: Keymap, spare: [Chord], binding: Size) -> Bool {
   }
 }
 
-pub fn takeover(map: Keymap, spare: [Chord], binding: Size) -> Takeover? {
+pub fn takeover(map: Keymap, reach: [Access], spare: [Chord], binding: Size) -> Takeover? {
   require binding < map.bindings.size
+  proved require are_all_modes(map, start, reach)
   claim (result is not none) == takes_typing(map, spare, binding)
   claim every mode: Size, presses: Presses {
     if would_type(map, mode, presses & all_keys)
@@ -47,6 +48,16 @@ pub fn takeover(map: Keymap, spare: [Chord], binding: Size) -> Takeover? {
         and not spare.has(presses & all_keys)
         and applies(map, mode, binding, presses) {
       result is some(found) and found.modes.has(mode) and found.taken.has(presses & all_keys)
+    }
+  }
+
+  // Whichever modes are left out, none is one that the listener can enter and type in.
+  claim every mode: Size, presses: Presses {
+    if can_reach(map, start, mode)
+        and would_type(map, mode, presses & all_keys)
+        and not spare.has(presses & all_keys)
+        and applies(map, mode, binding, presses) {
+      result is some(found) and found.modes.has(mode)
     }
   }
 
@@ -67,8 +78,7 @@ pub fn takeover(map: Keymap, spare: [Chord], binding: Size) -> Takeover? {
   }
 
   own = map.bindings[binding]
-  all_modes = List.filled_by(map.modes.size, mode => Size(mode))
-  modes = all_modes.filter(mode => not map.modes[mode].is_silent and map.has_layer(mode, own.mode))
+  modes = typing_modes(map, reach, own.mode)
   taken = typing_chords().filter(chord => own.pattern.begins_with(chord) and not spare.has(chord))
 
   prove every chord: Chord {
@@ -82,8 +92,30 @@ pub fn takeover(map: Keymap, spare: [Chord], binding: Size) -> Takeover? {
   if modes.is_empty() or taken.is_empty() { return none }
 
   spec example = taken[0] | (own.pattern.down & ~u64(all_keys))
+  prove modes.has(modes[0]) and typing_counts_in(map, modes[0])
   prove would_type(map, modes[0], example & all_keys) and applies(map, modes[0], binding, example)
   Takeover { binding, modes, taken }
+}
+
+// The modes that have the layer's bindings, and typing for them to take over.
+fn typing_modes(map: Keymap, reach: [Access], layer: Size) -> List<Size> {
+  proved require are_all_modes(map, start, reach)
+  claim every mode: Size {
+    result.has(mode)
+      == (mode < map.modes.size
+        and not map.modes[mode].is_silent
+        and (mode == layer or map.modes[mode].beneath.has(layer))
+        and typing_counts_in(map, mode))
+  }
+
+  var found = List<Size>()
+  for at, mode in map.modes {
+    if mode.is_silent or not map.has_layer(at, layer) { continue }
+    if reach[at] is :unreachable and is_in_use(map, reach, at) { continue }
+    found.push(at)
+  }
+
+  found
 }
 
 // Space is the highest key, so the chords before it are those of dots alone.

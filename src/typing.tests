@@ -1,5 +1,6 @@
 import ./legacy { Legacy, OldTable }
-import ./worlds { keymap_of, random_source, random_spare }
+import ./survey { Survey }
+import ./worlds { distances, keymap_of, random_source, random_spare, too_far, try_everything }
 
 test "a binding takes just the chords that stop typing when it's added to an empty file" (
   seed: u64,
@@ -8,8 +9,14 @@ test "a binding takes just the chords that stop typing when it's added to an emp
   map = keymap_of(source)
   names = source.cut_text("bind").0
   bare = OldTable.load(Legacy.pack(names))
+  chords = distances(try_everything(source), map.modes.size)[0]
+  inherited = List
+    .filled_by(map.modes.size, mode => mode)
+    .filter(mode => chords[mode] < too_far)
+    .flat_map(mode => map.modes[mode].beneath)
   var typed = List<(Size, Chord)>()
   for mode in 0..map.modes.size {
+    if chords[mode] == too_far and inherited.has(mode) { continue }
     for chord in u64(1)..512 {
       if bare.replay(mode, [chord]) == [:typed] { typed.push((mode, chord)) }
     }
@@ -20,7 +27,7 @@ test "a binding takes just the chords that stop typing when it's added to an emp
     stopped = typed.filter(((mode, chord)) => bound.replay(mode, [chord]) != [:typed])
     for spare in [List<Chord>(), random_spare(seed)] {
       lost = stopped.filter(((_, chord)) => not spare.has(chord))
-      if takeover(map, spare, binding) is some(found) {
+      if takeover(map, Survey(map).modes, spare, binding) is some(found) {
         expect lost != []
           and lost == found.modes.flat_map(mode => found.taken.map(chord => (mode, chord)))
       } else {
