@@ -209,6 +209,20 @@ test "how refuses a question by naming each word at fault" with scenarios {
   })
 }
 
+fn goal_refusal() -> CommandResult {
+  refusal(
+    "after the file, how needs the word run and one command, or the word enter and one mode, "
+      + "with hyphens for any spaces in the name"
+  )
+}
+
+test "how says what to type if it isn't given run or enter, and one name" with scenarios {
+  words = each("next-line", "", "run next line")
+  with_packed("layers", layers, () => {
+    expect run_command("how layers.bkb {words}") == goal_refusal()
+  })
+}
+
 test "what follows chords through the modes that they enter" with scenarios {
   with_keys(() => {
     expect run_command("what keys.bkb 14 78 s23457 s1346 1 s1235 14 --from editor") == answer([
