@@ -223,6 +223,51 @@ test "how says what to type if it isn't given run or enter, and one name" with s
   })
 }
 
+test "how says what to type for just those short questions that have the wrong shape"
+    with scenarios {
+  (before, after) = each(("", ""), ("--from editor", ""), ("", "--from=editor"))
+  with_keys(() => {
+    var questions: List<List<Text>> = [[]]
+    for _ in 0..=3 {
+      for words in questions {
+        result = run_command("how keys.bkb {before} {words.join(" ")} {after}")
+        expect (result == goal_refusal()) == (words is not ["run" | "enter", _])
+      }
+
+      questions =
+        questions.flat_map(words => ["run", "enter", "rn", "undo"].map(word => words + [word]))
+    }
+  })
+}
+
+test "a stray dash or a wrong option doesn't hide that how lacks its words" with scenarios {
+  with_keys(() => {
+    for words in [
+      "-run undo", "--run undo", "run -undo", "run --undo", "run next -line", "--from",
+      "undo --form a", "run a b --form a",
+    ] {
+      expect run_command("how keys.bkb {words}") == goal_refusal()
+    }
+  })
+}
+
+test "a question of the right shape is told of its wrong option" with scenarios {
+  words =
+    each("keys.bkb run undo --form a", "keys.bkb run --form a undo", "--form keys.bkb run undo")
+  with_keys(() => {
+    expect run_command("how {words}")
+      == refusal("unknown option --form. Did you mean --from? For help, run chordbook help")
+  })
+}
+
+test "help can be asked for partway through a question" with scenarios {
+  with_keys(() => {
+    for words in ["help", "help run", "-h", "run -h", "enter --help", "run next line --help"] {
+      expect run_command("how keys.bkb {words}") == CommandResult { stdout: help.join("\n") + "\n" }
+    }
+  })
+}
+
 test "what follows chords through the modes that they enter" with scenarios {
   with_keys(() => {
     expect run_command("what keys.bkb 14 78 s23457 s1346 1 s1235 14 --from editor") == answer([
