@@ -74,6 +74,9 @@ None.
   source, without wildcards.
 - An unknown name, a `--from` mode that can't be entered from the first, a bad chord or no chords is
   refused with exit code 2 and no output. The error names every such word.
+- If `run` or `enter` is missing or mistyped, or isn't followed by exactly one name, `how` exits with
+  2 and no output. The error is "after the file, how needs the word run and one command, or the word
+  enter and one mode, with hyphens for any spaces in the name". That includes `-run` and `--run`.
 - An answer first says if my mode is a trap, and then if its keys leave me with no way back to my
   mode. If they end in another mode that has one, its last line gives the fewest chords from there
   to mine, unless the keyboard is still waiting for a chord.

@@ -9,6 +9,7 @@
 import cli
 import io
 import system
+import ./arguments
 import ./chords { Chord }
 import ./conflicts
 import ./directions
@@ -152,12 +153,20 @@ fn pack(source: Path, out: Path) {
   io.save(out, packed) catch e { fail Failure.lost_output("{e}") }
 }
 
+fn given_words() -> List<Text> { Env.args().map(word => word.text()) }
+
+fn usage_message(refusal: cli.Error) -> Text {
+  if arguments.lacks_goal(given_words(), refusal.reason) {
+    return "after the file, how needs the word run and one command, or the word enter and one mode, "
+      + "with hyphens for any spaces in the name"
+  }
+
+  as_sentence("{refusal}") + " For help, run chordbook help"
+}
+
 fn run() -> u8 {
   command = cli.read<Command>("chordbook", prints_help: false) catch e {
-    if e.reason is not :help {
-      fail Failure.bad_input(as_sentence("{e}") + " For help, run chordbook help")
-    }
-
+    if e.reason is not :help { fail Failure.bad_input(usage_message(e)) }
     speak(help)
     return 0
   }

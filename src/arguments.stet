@@ -1,0 +1,39 @@
+// The parts of a command line that std/cli would refuse in words that don't help.
+import cli
+
+// Whether a command line that std/cli refused is for `how`, and lacks run or enter and one name.
+pub fn lacks_goal(words: [Text], reason: cli.StopReason) -> Bool {
+  if words is not ["how", ..] { return false }
+  if reason is :missing_command | :unknown_command | :too_few | :too_many { return true }
+
+  // It stopped at some other fault, such as the unknown option in `how FILE --run undo`.
+  for at, word in words {
+    if word is "run" | "enter"
+        and split(words[at + 1..]).operands is [name]
+        and not name.starts_with("-") {
+      return false
+    }
+  }
+
+  true
+}
+
+// The options come with their values. A word with one dash is an operand, unless it's `-h`.
+data Split { operands: List<Text> = [], options: List<Text> = [] }
+
+fn split(words: [Text]) -> Split {
+  var parts = Split {}, is_value = false
+  for at, word in words {
+    if word == "--" {
+      parts.operands.extend(words[at + 1..])
+      break
+    }
+
+    if is_value or is_option(word) { parts.options.push(word) } else { parts.operands.push(word) }
+    is_value = is_option(word) and not word.contains("=")
+  }
+
+  parts
+}
+
+fn is_option(word: Str) -> Bool { word.starts_with("--") or word == "-h" }
