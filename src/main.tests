@@ -374,6 +374,15 @@ test "conflicts refuses spare chords by naming each word at fault" with scenario
   })
 }
 
+test "a stray dash hides no bad chord" with scenarios {
+  command = each("what layers.bkb 99 -s1", "conflicts layers.bkb --spare 99 --spare -s1")
+  with_packed("layers", layers, () => {
+    expect run_command(command) == refusal(
+      `"99" is not a chord such as 14 or s14, and "-s1" is not a chord such as 14 or s14`
+    )
+  })
+}
+
 test "only conflicts takes spare chords" with scenarios {
   command =
     each("reference desk.bkb", "how desk.bkb run undo", "what desk.bkb 7", "pack desk.txt --out x")
