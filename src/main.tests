@@ -383,6 +383,64 @@ test "a stray dash hides no bad chord" with scenarios {
   })
 }
 
+// Words that are no chords, and that each look like a different thing to a reader of options.
+const bad_chords: List<Text> = [
+  "99", "-", "-1", "-s1", "-x", "-x=1", "-hh", "-h1", "-help", "-from", "-from=a", "-spare",
+]
+
+test "any two bad chords are named in order, and so is a wrong mode" with scenarios {
+  first = each(bad_chords)
+  with_keys(() => {
+    for second in bad_chords {
+      faults =
+        [first, second].map(word => "\"{word}\" is not a chord such as 14 or s14").join(", and ")
+      expect run_command("conflicts --spare {first} keys.bkb --spare 1 --spare {second}")
+        == refusal(faults)
+      expect run_command("what keys.bkb {first} 1 {second}") == refusal(faults)
+      expect run_command("what keys.bkb {first} --from x {second}")
+        == refusal(faults + `, and the file has no mode "x"`)
+    }
+  })
+}
+
+test "options mean the same among bad chords as among good ones" with scenarios {
+  chord = each("1", "-s1")
+  with_keys(() => {
+    for line in ["what keys.bkb {chord}", "conflicts keys.bkb --spare {chord}"] {
+      for option in ["-h", "--help"] {
+        expect run_command("{line} {option}") == CommandResult { stdout: help.join("\n") + "\n" }
+      }
+
+      expect run_command("{line} --s1")
+        == refusal("unknown option --s1. For help, run chordbook help")
+    }
+
+    expect run_command("what keys.bkb {chord} --form editor")
+      == refusal("unknown option --form. Did you mean --from? For help, run chordbook help")
+    for option in ["-h", "--help", "--spare 7", "--x"] {
+      expect run_command("conflicts keys.bkb --spare {chord} --spare {option}") == refusal(
+        "--spare needs a value after it, and a value that starts with a dash has to be joined to it. "
+          + "For help, run chordbook help"
+      )
+    }
+  })
+}
+
+test "what takes its mode anywhere, and the last one counts" with scenarios {
+  words = each(
+    "--from review keys.bkb 1 2",
+    "keys.bkb --from=review 1 2",
+    "keys.bkb 1 --from review -- 2",
+    "--from editor keys.bkb 1 2 --from review",
+  )
+  with_keys(() => {
+    expect run_command("what {words}") == answer([
+      "In review mode, pressing dot 1 will do nothing.",
+      "In review mode, pressing dot 2 will do nothing.",
+    ])
+  })
+}
+
 test "only conflicts takes spare chords" with scenarios {
   command =
     each("reference desk.bkb", "how desk.bkb run undo", "what desk.bkb 7", "pack desk.txt --out x")
