@@ -61,6 +61,7 @@ None.
 
 - Each `--spare` of `conflicts` names one whole chord that I never type with, in any mode. It's
   written, and a bad one is refused, as for `what`. It may be repeated, or used by no binding.
+- If `--spare` is followed by `-h` or a word with two dashes, it's refused for lacking a value.
 - A binding isn't listed as taking over typing if every typing chord that its first chord matches is
   spare. If only some are, its line counts just the others, and its example is one of those.
 - So one spare chord doesn't excuse a wildcard. With `--spare 7`, the binding `78?` is still listed
@@ -74,6 +75,8 @@ None.
   source, without wildcards.
 - An unknown name, a `--from` mode that can't be entered from the first, a bad chord or no chords is
   refused with exit code 2 and no output. The error names every such word.
+- Where a chord belongs, a word that begins with one dash is a bad chord, even `-from`. The exception
+  is `-h`, which asks for help. A word with two dashes is an option, and a mistyped one is refused.
 - If `run` or `enter` is missing or mistyped, or isn't followed by exactly one name, `how` exits with
   2 and no output. The error is "after the file, how needs the word run and one command, or the word
   enter and one mode, with hyphens for any spaces in the name". That includes `-run` and `--run`.

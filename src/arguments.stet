@@ -18,10 +18,23 @@ pub fn lacks_goal(words: [Text], reason: cli.StopReason) -> Bool {
   true
 }
 
-// The options come with their values. A word with one dash is an operand, unless it's `-h`.
-data Split { operands: List<Text> = [], options: List<Text> = [] }
+// Refuses an option where a spare chord belongs, as std/cli would if that weren't an AnyText.
+pub fn check_spare_values(words: [Text]) {
+  if words is not ["conflicts", ..] { return }
+  for at in 1..words.size {
+    if words[at - 1] == "--spare" and is_option(words[at]) {
+      fail cli.invalid(
+        "chordbook",
+        "--spare needs a value after it, and a value that starts with a dash has to be joined to it",
+      )
+    }
+  }
+}
 
-fn split(words: [Text]) -> Split {
+// The options come with their values. A word with one dash is an operand, unless it's `-h`.
+pub data Split { operands: List<Text> = [], options: List<Text> = [] }
+
+pub fn split(words: [Text]) -> Split {
   var parts = Split {}, is_value = false
   for at, word in words {
     if word == "--" {

@@ -26,18 +26,21 @@ import ./truth {
 import ./viewpoint { Viewpoint }
 import ./what
 
+// A chord with a stray dash has to be named as a bad one, so std/cli isn't to take it for an
+// option. That's why `what` has a Rest, and `--spare` an AnyText.
 type Command =
   | reference(file: cli.File)
   | conflicts(file: cli.File, ConflictsOptions)
   | how(file: cli.File, QuestionOptions, questions.Goal)
-  | what(file: cli.File, chords: List<Text>, QuestionOptions)
+  | what(file: cli.File, chords: cli.Rest, QuestionOptions)
   | pack(source: cli.File, PackOptions)
 
-data ConflictsOptions { spare: List<Text> }
+data ConflictsOptions { spare: List<cli.AnyText> }
 data QuestionOptions { from: Text? }
 data PackOptions { out: cli.File }
 
 Command is cli.Cli
+QuestionOptions is cli.Cli
 
 // The help that std/cli writes has columns.
 const help: List<Line> = [
@@ -52,8 +55,8 @@ const help: List<Line> = [
   "To make a packed file, run chordbook pack, the source, dash dash out, and the new file.",
 ]
 
-// Only Lines are printed, so the output has no columns and no color. `run` turns off the help that
-// cli.read would print.
+// Only Lines are printed, so the output has no columns and no color. `read_command` turns off the
+// help that cli.read would print.
 claim never uses Stdout except [speak, cli.read]
 
 // A wrong file may be larger than the memory, so the reader only gets the start of one.
@@ -164,15 +167,19 @@ fn usage_message(refusal: cli.Error) -> Text {
   as_sentence("{refusal}") + " For help, run chordbook help"
 }
 
-fn run() -> u8 {
-  command = cli.read<Command>("chordbook", prints_help: false) catch e {
-    if e.reason is not :help { fail Failure.bad_input(usage_message(e)) }
-    speak(help)
-    return 0
-  }
+fn read_command() -> Command {
+  arguments.check_spare_values(given_words())
+  cli.read<Command>("chordbook", prints_help: false)
+}
 
-  carry_out(command) catch e {
+fn run() -> u8 {
+  carry_out(read_command()) catch e {
     match e {
+      cli.Error(stop) => {
+        if stop.reason is not :help { fail Failure.bad_input(usage_message(stop)) }
+        speak(help)
+        0
+      }
       Failure(failure) => fail failure
       directions.Disagreement(_) => fail Failure.disagreement
       questions.Refusal(refusal) => fail Failure.bad_input(refusal.faults.join(", and "))
@@ -189,16 +196,19 @@ fn carry_out(command: Command) -> u8 {
     }
     :conflicts(file, options) => {
       (map, old_table) = load(file)
-      list_conflicts(map, old_table, questions.read_spare(options.spare))
+      spare = questions.read_spare(options.spare.map(word => word.text()))
+      list_conflicts(map, old_table, spare)
     }
     :how(file, options, goal) => {
       (map, old_table) = load(file)
       (action, view) = questions.read_how(map, goal, options.from)
       answer_how(map, old_table, view, action)
     }
-    :what(file, words, options) => {
+    :what(file, rest, earlier) => {
+      words = arguments.split(rest.texts())
+      later = cli.parse<QuestionOptions>("chordbook", words.options.map(word => word[..]))
       (map, old_table) = load(file)
-      (pressed, view) = questions.read_what(map, words, options.from)
+      (pressed, view) = questions.read_what(map, words.operands, later.from else earlier.from)
       speak(what.what(map, old_table, view, pressed))
       0
     }
