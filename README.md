@@ -36,7 +36,7 @@ for that.
 
 `how` gives the keys for one command or mode. `what` says what some chords do, which binding does
 it, and which others lose. Write names and chords as in the source, without wildcards. Both start in
-the mode after `--from`, or else in the first.
+the mode after `--from`, or else in the first. A name has hyphens where you hear spaces.
 
     tmp/main pack examples/keys.txt --out tmp/keys.bkb
     tmp/main how tmp/keys.bkb run next-line --from editor

@@ -7,9 +7,10 @@ pub fn lacks_goal(words: [Text], reason: cli.StopReason) -> Bool {
   if reason is :missing_command | :unknown_command | :too_few | :too_many { return true }
 
   // It stopped at some other fault, such as the unknown option in `how FILE --run undo`.
-  for at, word in words {
+  mended = words.map(word => if word.cut('=').0 is "-from" | "-help" { "-{word}" } else { word })
+  for at, word in mended {
     if word is "run" | "enter"
-        and split(words[at + 1..]).operands is [name]
+        and split(mended[at + 1..]).operands is [name]
         and not name.starts_with("-") {
       return false
     }

@@ -260,6 +260,17 @@ test "a question of the right shape is told of its wrong option" with scenarios 
   })
 }
 
+test "an option that's short of a dash isn't taken for part of the name" with scenarios {
+  with_keys(() => {
+    for words in ["run undo -from editor", "run -from editor undo", "run undo -from=editor"] {
+      expect run_command("how keys.bkb {words}").stderr.contains("--from needs two dashes")
+    }
+
+    expect run_command("how keys.bkb run undo -help").stderr.contains("--help needs two dashes")
+    expect run_command("how keys.bkb -from editor") == goal_refusal()
+  })
+}
+
 test "help can be asked for partway through a question" with scenarios {
   with_keys(() => {
     for words in ["help", "help run", "-h", "run -h", "enter --help", "run next line --help"] {
