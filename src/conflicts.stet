@@ -206,13 +206,15 @@ fn takeover_line(
       line += "Binding {move.binding + 1} takes the following chord too. "
     }
 
-    line + move_example(map, old_table, modes, move)
+    line += move_example(map, old_table, modes, move)
   } else {
-    line + known.get_or_insert_by(
+    line += known.get_or_insert_by(
       (mode, chord),
       () => first_chord_example(map, old_table, modes, mode, chord),
     )
   }
+
+  line  // allow(slow-guard): Each line is checked once for being speakable, as it's meant to be.
 }
 
 fn loss_line(map: Keymap, old_table: OldTable, modes: [Access], loss: Loss) -> Line {
