@@ -3,6 +3,7 @@
 import ./chords { Chord }
 import ./keymap { Action, Keymap, start }
 import ./viewpoint { Viewpoint }
+import ./winners { find_moves }
 
 pub type Goal = run(command: Text) | enter(mode: Text)
 
@@ -10,6 +11,7 @@ pub data Refusal { faults: List<Text> }
 
 pub fn read_how(map: Keymap, goal: Goal, from: Text?) -> (Action, Viewpoint) {
   claim if succeeds { result.1.is_true_of(map) }
+  claim if fails and from is none { find_moves never called }
 
   var faults = List<Text>()
   found = (find_action(map, goal, edit faults), find_viewpoint(map, from, edit faults))
@@ -21,6 +23,8 @@ pub fn read_what(map: Keymap, words: [Text], from: Text?) -> (List<Chord>, Viewp
   claim if succeeds {
     result.0.size == words.size and words.size > 0 and result.1.is_true_of(map)
   }
+
+  claim if fails and from is none { find_moves never called }
 
   var faults = List<Text>()
   if words.is_empty() { faults.push("at least one chord is needed") }
