@@ -80,6 +80,7 @@ you can enter, from which no keys lead back to the first mode.
 - `what` warns you first if your mode is a trap, or if its chords stop where there's no way back to
   your mode, even partway through a sequence. Finding where they stop is only replayed and tested.
   That it gives no false warning, and prints the answer that it worked out, is only tested.
+- Without `--from`, `how` and `what` don't search the bindings before they refuse a name or a chord.
 
 The next rules are proved of the keys that the program finds. Putting those keys into words, on the
 right line, is only tested.
@@ -132,5 +133,6 @@ nothing is printed meanwhile. `conflicts` took two minutes on a random file of t
 finished after seven on one that was made to be hard.
 
 `how` and `what` usually take about a second on a file of that size. They search all of its bindings
-as `reference` does, so they took 20 seconds on a random one that was nearly all wildcards. An answer
-is held whole before it's printed, in about three times its size of memory.
+as `reference` does, so they took 20 seconds on a random one that was nearly all wildcards. A typo is
+refused at once, unless you give `--from`. An answer is held whole before it's printed, in about
+three times its size of memory.

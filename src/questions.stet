@@ -86,6 +86,9 @@ fn find_mode(map: Keymap, word: Str, edit faults: List<Text>) -> Size? {
 }
 
 fn find_viewpoint(map: Keymap, from: Text?, edit faults: List<Text>) -> Viewpoint? {
+  // The search can be slow, and would find no fault with the first mode.
+  if from is none and not faults.is_empty() { return none }
+
   word = from else map.modes[start].name
   view = Viewpoint.in_mode(map, try find_mode(map, word, edit faults))
   if view is none {
