@@ -84,6 +84,8 @@ fn Pattern.search(self, avoided: [Pattern]) -> Outcome {
   key = u64(1) << (63 - open.leading_zeros())
   released = Pattern { down: @down, up: @up | key }
   pressed = Pattern { down: @down | key, up: @up }
+
+  // The patterns that aren't near match nothing here, so the search can go on without them.
   prove every presses: Presses {
     if @is_outside(near, presses) { @is_outside(avoided, presses) }
   }
