@@ -76,8 +76,8 @@ None.
 - An unknown name, a `--from` mode that can't be entered from the first, a bad chord or no chords is
   refused with exit code 2 and no output. The error names every such word. Without `--from`, it
   comes at once, however long the file would take to search.
-- Where a chord belongs, a word that begins with one dash is a bad chord, even `-from`. The exception
-  is `-h`, which asks for help. A word with two dashes is an option, and a mistyped one is refused.
+- Where a chord belongs, a word that begins with one dash is a bad chord, even `-from`, except
+  `-h`, which asks for help. A word with two dashes is an option, and a mistyped one is refused.
 - If `run` or `enter` is missing or mistyped, or isn't followed by exactly one name, `how` exits with
   2 and no output. The error is "after the file, how needs the word run and one command, or the word
   enter and one mode, with hyphens for any spaces in the name". That includes `-run` and `--run`.

@@ -130,7 +130,8 @@ that the proofs cover.
 A file with 32 modes and 4,096 bindings usually takes 1 to 25 seconds, and much of that is in the
 old lookup. Thousands of four-chord bindings that are nearly all wildcards can take far longer, and
 nothing is printed meanwhile. `conflicts` took two minutes on a random file of those, and hadn't
-finished after seven on one that was made to be hard.
+finished after seven on one that was made to be hard. Its warnings add to that if a catch-all for a
+trap hides thousands of sequences. They took 12 seconds on such a file.
 
 `how` and `what` usually take about a second on a file of that size. They search all of its bindings
 as `reference` does, so they took 20 seconds on a random one that was nearly all wildcards. A typo is

@@ -6,7 +6,8 @@ pub fn lacks_goal(words: [Text], reason: cli.StopReason) -> Bool {
   if words is not ["how", ..] { return false }
   if reason is :missing_command | :unknown_command | :too_few | :too_many { return true }
 
-  // It stopped at some other fault, such as the unknown option in `how FILE --run undo`.
+  // It stopped at some other fault, such as the unknown option in `how FILE --run undo`. An
+  // option that's only short of a dash is no part of the name.
   mended = words.map(word => if word.cut('=').0 is "-from" | "-help" { "-{word}" } else { word })
   for at, word in mended {
     if word is "run" | "enter"
