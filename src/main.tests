@@ -14,6 +14,8 @@ const busy: [u8] = embed "../examples/busy.txt"
 const traps: [u8] = embed "../examples/traps.txt"
 const traps_conflicts: Str = embed "../examples/traps.conflicts"
 const layers: [u8] = embed "../examples/layers.txt"
+const small: [u8] = embed "../examples/small.txt"
+const small_reference: Str = embed "../examples/small.reference"
 
 const reports: List<Text> = [
   "reference desk.bkb",
@@ -472,5 +474,42 @@ test "each kind of example warns of a trap, and no takeover names an inherited m
 test "conflicts passes a file that only takes typing that nobody can do" with scenarios {
   with_packed("layers", layers, () => {
     expect run_command("conflicts layers.bkb") == answer(["The file has 0 conflicts."])
+  })
+}
+
+test "the reference has a line for a mode that's only inherited" with scenarios {
+  with_packed("small", small, () => {
+    expect run_command("reference small.bkb") == CommandResult { stdout: small_reference }
+  })
+}
+
+test "a wildcard on a spare chord is listed for the other typing that it takes" with scenarios {
+  with_packed("small", small, () => {
+    expect run_command("conflicts small.bkb --spare 7") == answer(
+      [
+        "The file has 4 conflicts.",
+        "Conflict 1. The tables mode has no way back to typing mode. To enter tables mode, press space with dots 1 2 3 5 to enter review mode, then dots 2 3 4 5, then dot 1.",
+        "Conflict 2. Binding 1, in typing mode, for backspace, takes over ordinary typing. It takes 1 chord in typing mode. In typing mode, pressing dots 7 8 will run backspace.",
+        "Conflict 3. The command next row is trapped in tables mode, which has no way back. To run next row, press space with dots 1 2 3 5 to enter review mode, then dots 2 3 4 5, then dot 1 to enter tables mode, then dot 4.",
+        "Conflict 4. The command quit is unreachable. It has no binding.",
+        "The file has 1 overlap, which you may have meant.",
+        "Overlap 1. Binding 5, in keys mode, for next word, loses some of its keys in keys mode. Binding 4 wins because it comes first. In keys mode, pressing dot 4 will run next line.",
+      ],
+      exit_code: 1,
+    )
+  })
+}
+
+test "an answer begins with its warning, of my own trap or of an unfinished sequence"
+    with scenarios {
+  with_packed("small", small, () => {
+    expect run_command("how small.bkb enter tables --from tables") == answer([
+      "You are in tables mode, which has no way back.",
+      "You are already in tables mode.",
+    ])
+    expect run_command("what --from typing small.bkb 2345 --from review") == answer([
+      "These keys leave you in an unfinished sequence, which has no way back to review mode.",
+      "In review mode, pressing dots 2 3 4 5 will wait for another chord.",
+    ])
   })
 }
