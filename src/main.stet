@@ -7,19 +7,20 @@
 //
 // Explains a packed file of braille keyboard bindings in text that can be spoken.
 import cli
-import io
-import system
 import ./arguments
 import ./chords { Chord }
 import ./conflicts
 import ./directions
+import ./failures { Failure, as_sentence }
 import ./how
 import ./keymap
-import ./legacy { Legacy, OldTable }
+import ./legacy { OldTable }
+import ./output { has_printed, speak }
 import ./questions
 import ./reader
 import ./reference
 import ./speech { Line }
+import ./storage { load, pack }
 import ./truth {
   answers_how, are_all_conflicts, can_do, covers_overlaps, has_conflict, is_reference,
 }
@@ -61,37 +62,6 @@ claim never uses Stdout except [speak, cli.read]
 
 // A wrong file may be larger than the memory, so the reader only gets the start of one.
 claim before reader.read_keymap(packed) { packed.size <= reader.max_size + 1 }
-
-type Failure = bad_input(Text) | lost_output(Text) | disagreement
-
-spec fn has_printed(lines: [Line]) -> Bool {
-  io.printed() == lines.flat_map(line => line.bytes + "\n")
-}
-
-fn speak(lines: [Line]) {
-  claim if succeeds { has_printed(lines) }
-
-  io.write_stdout(lines.flat_map(line => "{line}\n".into_bytes())) catch e {
-    fail Failure.lost_output("the output is incomplete: {e}")
-  }
-}
-
-// One byte more than a file can hold is enough for the reader to find the first damage.
-fn read_packed(path: Path) -> List<u8> {
-  var input = io.reader(path)
-  _ = input.fill(reader.max_size + 1)
-  input.buffered().first_items(reader.max_size + 1)
-}
-
-fn load(file: cli.File) -> (keymap.Keymap, OldTable) {
-  packed = read_packed(file.path()) catch e { fail Failure.bad_input("{e}") }
-  map = reader.read_keymap(packed) catch e {
-    fail Failure.bad_input("at byte {e.offset}, {e.problem.message}")
-  }
-
-  old_table = OldTable.load(packed) catch legacy.Unreadable(_) { fail Failure.disagreement }
-  (map, old_table)
-}
 
 fn list_reference(map: keymap.Keymap, old_table: OldTable) {
   claim if succeeds {
@@ -137,25 +107,6 @@ fn answer_how(map: keymap.Keymap, old_table: OldTable, view: Viewpoint, goal: ke
   if advice.is_possible { 0 } else { 1 }
 }
 
-fn pack(source: Path, out: Path) {
-  // The input is blamed only if it can't be read, can't be packed or would be lost.
-  claim if fails :bad_input(_) {
-    io.read failed _ or Legacy.pack failed _ or io.is_same_file returned true
-  }
-
-  text = io.read(source) catch e { fail Failure.bad_input("{e}") }
-  is_source = io.is_same_file(source, out) catch e { fail Failure.lost_output("{e}") }
-  if is_source {
-    fail Failure.bad_input("the packed file would replace its source")
-  }
-
-  packed = Legacy.pack(text) catch e {
-    fail Failure.bad_input("on line {e.line_number}, {e.message}")
-  }
-
-  io.save(out, packed) catch e { fail Failure.lost_output("{e}") }
-}
-
 fn given_words() -> List<Text> { Env.args().map(word => word.text()) }
 
 fn usage_message(refusal: cli.Error) -> Text {
@@ -190,24 +141,24 @@ fn run() -> u8 {
 fn carry_out(command: Command) -> u8 {
   match command {
     :reference(file) => {
-      (map, old_table) = load(file)
+      (map, old_table) = load(file.path())
       list_reference(map, old_table)
       0
     }
     :conflicts(file, options) => {
-      (map, old_table) = load(file)
+      (map, old_table) = load(file.path())
       spare = questions.read_spare(options.spare.map(word => word.text()))
       list_conflicts(map, old_table, spare)
     }
     :how(file, options, goal) => {
-      (map, old_table) = load(file)
+      (map, old_table) = load(file.path())
       (action, view) = questions.read_how(map, goal, options.from)
       answer_how(map, old_table, view, action)
     }
     :what(file, rest, earlier) => {
       words = arguments.split(rest.texts())
       later = cli.parse<QuestionOptions>("chordbook", words.options.map(word => word[..]))
-      (map, old_table) = load(file)
+      (map, old_table) = load(file.path())
       (pressed, view) = questions.read_what(map, words.operands, later.from else earlier.from)
       speak(what.what(map, old_table, view, pressed))
       0
@@ -219,23 +170,8 @@ fn carry_out(command: Command) -> u8 {
   }
 }
 
-fn as_sentence(message: Str) -> Text {
-  if message.ends_with("?") { message } else { "{message}." }
-}
-
-fn complain(exit_code: u8, message: Str) -> u8 {
-  io.report(exit_code, "chordbook: {system.unquoted_line(as_sentence(message))}")
-}
-
 fn main() -> u8 {
   claim (result == 1) == (list_conflicts returned 1 or answer_how returned 1)
 
-  run() catch failure {
-    match failure {
-      :bad_input(message) => complain(2, message)
-      :lost_output(message) => complain(3, message)
-      :disagreement =>
-        complain(4, "the old module disagrees with this program, so nothing is listed")
-    }
-  }
+  run() catch failure { failure.report() }
 }
