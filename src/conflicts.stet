@@ -6,7 +6,7 @@ import ./legacy { OldTable }
 import ./losses { Loss, are_all_losses, find_losses }
 import ./reference { command_line, instruction }
 import ./speech { Line, binding_name, mode_name, spoken_list }
-import ./survey { Access, Standing, Survey, are_all_modes, is_in_use }
+import ./survey { Access, Standing, Survey, are_all_modes, is_unreachable }
 import ./truth {
   announces, announces_overlap, are_all_conflicts, are_conflicts, covers, covers_overlaps,
   is_conflict,
@@ -23,25 +23,25 @@ pub fn Report.new(map: Keymap, old_table: OldTable, spare: [Chord]) -> Report {
 
   found = Survey(map)
   losses = find_losses(map, found.moves)
-  conflicts = trap_lines(map, old_table, found.modes)
-    + takeover_lines(map, old_table, found.modes, spare)
+  conflicts = trap_lines(map, old_table, found.accesses)
+    + takeover_lines(map, old_table, found.accesses, spare)
     + lost_command_lines(map, old_table, found.commands)
-    + lost_mode_lines(map, found.modes)
-    + hidden_binding_lines(map, old_table, found.modes, losses)
-  Report { conflicts, overlaps: overlap_lines(map, old_table, found.modes, losses) }
+    + lost_mode_lines(map, found.accesses)
+    + hidden_binding_lines(map, old_table, found.accesses, losses)
+  Report { conflicts, overlaps: overlap_lines(map, old_table, found.accesses, losses) }
 }
 
-fn trap_lines(map: Keymap, old_table: OldTable, modes: [Access]) -> List<Line> {
-  proved require are_all_modes(map, start, modes)
+fn trap_lines(map: Keymap, old_table: OldTable, accesses: [Access]) -> List<Line> {
+  proved require are_all_modes(map, start, accesses)
   claim if succeeds {
     every spare: [Chord] {
-      are_conflicts(map, spare, result) and covers(map, spare, result, :trap, modes.size)
+      are_conflicts(map, spare, result) and covers(map, spare, result, :trap, map.modes.size)
     }
   }
 
   var lines = List<Line>()
-  for mode, reach in modes {
-    :trap(way_in) = reach else continue
+  for mode, access in accesses {
+    :one_way(way_in) = access else continue
     line: Line = "The {mode_name(map, mode)} has no way back to {mode_name(map, start)}. "
       + instruction(map, old_table, way_in)
     prove every spare: [Chord] {
@@ -54,16 +54,21 @@ fn trap_lines(map: Keymap, old_table: OldTable, modes: [Access]) -> List<Line> {
   lines
 }
 
-fn takeover_lines(map: Keymap, old_table: OldTable, modes: [Access], spare: [Chord]) -> List<Line> {
-  proved require are_all_modes(map, start, modes)
+fn takeover_lines(
+  map: Keymap,
+  old_table: OldTable,
+  accesses: [Access],
+  spare: [Chord],
+) -> List<Line> {
+  proved require are_all_modes(map, start, accesses)
   claim if succeeds {
     are_conflicts(map, spare, result) and covers(map, spare, result, :takeover, map.bindings.size)
   }
 
   var lines = List<Line>(), known = FirstChordExamples()
   for binding in 0..map.bindings.size {
-    taking = takeover(map, modes, spare, binding) else continue
-    lines.push(takeover_line(map, old_table, modes, taking, edit known))
+    taking = takeover(map, accesses, spare, binding) else continue
+    lines.push(takeover_line(map, old_table, accesses, taking, edit known))
   }
 
   lines
@@ -86,15 +91,17 @@ fn lost_command_lines(map: Keymap, old_table: OldTable, commands: [Standing]) ->
   lines
 }
 
-fn lost_mode_lines(map: Keymap, modes: [Access]) -> List<Line> {
-  proved require are_all_modes(map, start, modes)
+fn lost_mode_lines(map: Keymap, accesses: [Access]) -> List<Line> {
+  proved require are_all_modes(map, start, accesses)
   claim every spare: [Chord] {
-    are_conflicts(map, spare, result) and covers(map, spare, result, :lost_mode, modes.size)
+    are_conflicts(map, spare, result) and covers(map, spare, result, :lost_mode, map.modes.size)
   }
 
   var lines = List<Line>()
-  for mode in 0..modes.size {
-    if not is_in_use(map, modes, mode) { lines.push("The {mode_name(map, mode)} is unreachable.") }
+  for mode in 0..map.modes.size {
+    if is_unreachable(map, accesses, mode) {
+      lines.push("The {mode_name(map, mode)} is unreachable.")
+    }
   }
 
   lines
@@ -103,10 +110,10 @@ fn lost_mode_lines(map: Keymap, modes: [Access]) -> List<Line> {
 fn hidden_binding_lines(
   map: Keymap,
   old_table: OldTable,
-  modes: [Access],
+  accesses: [Access],
   losses: [Loss],
 ) -> List<Line> {
-  proved require are_all_modes(map, start, modes) and are_all_losses(map, losses)
+  proved require are_all_modes(map, start, accesses) and are_all_losses(map, losses)
   claim if succeeds {
     every spare: [Chord] {
       are_conflicts(map, spare, result)
@@ -122,14 +129,19 @@ fn hidden_binding_lines(
       }
     }
 
-    if loss.extent is :hidden { lines.push(loss_line(map, old_table, modes, loss)) }
+    if loss.extent is :hidden { lines.push(loss_line(map, old_table, accesses, loss)) }
   }
 
   lines
 }
 
-fn overlap_lines(map: Keymap, old_table: OldTable, modes: [Access], losses: [Loss]) -> List<Line> {
-  proved require are_all_modes(map, start, modes) and are_all_losses(map, losses)
+fn overlap_lines(
+  map: Keymap,
+  old_table: OldTable,
+  accesses: [Access],
+  losses: [Loss],
+) -> List<Line> {
+  proved require are_all_modes(map, start, accesses) and are_all_losses(map, losses)
   claim if succeeds { covers_overlaps(map, result) }
 
   var lines = List<Line>()
@@ -142,7 +154,7 @@ fn overlap_lines(map: Keymap, old_table: OldTable, modes: [Access], losses: [Los
       }
     }
 
-    if loss.extent is not :hidden { lines.push(loss_line(map, old_table, modes, loss)) }
+    if loss.extent is not :hidden { lines.push(loss_line(map, old_table, accesses, loss)) }
   }
 
   lines
@@ -188,11 +200,11 @@ type FirstChordExamples = Map<(Size, Chord), Text>
 fn takeover_line(
   map: Keymap,
   old_table: OldTable,
-  modes: [Access],
+  accesses: [Access],
   taking: Takeover,
   edit known: FirstChordExamples,
 ) -> Line {
-  proved require are_all_modes(map, start, modes)
+  proved require are_all_modes(map, start, accesses)
   claim if succeeds { announces(map, result, :takeover, taking.binding) }
 
   names = spoken_list(taking.modes.map(mode => mode_name(map, mode)))
@@ -206,19 +218,19 @@ fn takeover_line(
       line += "Binding {move.binding + 1} takes the following chord too. "
     }
 
-    line += move_example(map, old_table, modes, move)
+    line += move_example(map, old_table, accesses, move)
   } else {
     line += known.get_or_insert_by(
       (mode, chord),
-      () => first_chord_example(map, old_table, modes, mode, chord),
+      () => first_chord_example(map, old_table, accesses, mode, chord),
     )
   }
 
   line  // allow(slow-guard): Each line is checked once for being speakable, as it's meant to be.
 }
 
-fn loss_line(map: Keymap, old_table: OldTable, modes: [Access], loss: Loss) -> Line {
-  proved require are_all_modes(map, start, modes) and loss.is_true_of(map)
+fn loss_line(map: Keymap, old_table: OldTable, accesses: [Access], loss: Loss) -> Line {
+  proved require are_all_modes(map, start, accesses) and loss.is_true_of(map)
   claim if succeeds {
     if loss.extent is :hidden {
       announces(map, result, :hidden_binding, loss.binding)
@@ -236,7 +248,7 @@ fn loss_line(map: Keymap, old_table: OldTable, modes: [Access], loss: Loss) -> L
 
   "{binding_name(map, loss.binding)} {fate}. "
     + "{verdict(map, loss.instead.binding, loss.binding)} "
-    + move_example(map, old_table, modes, loss.instead)
+    + move_example(map, old_table, accesses, loss.instead)
 }
 
 pub fn verdict(map: Keymap, rival: Size, loser: Size) -> Text {

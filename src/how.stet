@@ -41,8 +41,8 @@ fn find_route(map: Keymap, view: Viewpoint, goal: Action) -> Route? {
 
   match goal {
     :run(command) => {
-      modes = access_from(map, view.moves, view.home)
-      way_to_run(map, view.moves, view.home, modes, command)
+      accesses = access_from(map, view.moves, view.home)
+      way_to_run(map, view.moves, view.home, accesses, command)
     }
     :enter(mode) => routes_from(map, view.moves, view.home)[mode]
   }
@@ -57,7 +57,7 @@ fn denial(map: Keymap, old_table: OldTable, view: Viewpoint, goal: Action) -> Li
     :enter(mode) => ["You cannot enter {mode_name(map, mode)} from {home}."]
     :run(command) => {
       line: Line = "You cannot run {command_name(map, command)} from {home}."
-      standing = standing_of(map, view.moves, view.from_start, command)
+      standing = standing_of(map, view.moves, view.accesses, command)
       if standing is :usable(_) | :trapped(_) { return [line] }
       [line, command_line(map, old_table, command, standing)]
     }

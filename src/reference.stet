@@ -26,13 +26,13 @@ pub fn reference(map: Keymap, old_table: OldTable) -> List<Line> {
   }
 
   lines.push("The file has {map.modes.size.with_noun("mode", "modes")}.")
-  for mode, reach in found.modes {
+  for mode, access in found.accesses {
     invariant lines.size == 3 + map.commands.size + mode
     invariant every done in 0..mode {
       describes_mode(map, lines[3 + map.commands.size + done], done)
     }
 
-    lines.push(mode_line(map, old_table, mode, reach))
+    lines.push(mode_line(map, old_table, mode, access))
   }
 
   lines
@@ -89,8 +89,8 @@ fn owners(map: Keymap, command: Size) -> Text {
 }
 
 // A warning comes before the keys, since a listener may press them as they're spoken.
-fn mode_line(map: Keymap, old_table: OldTable, mode: Size, reach: Access) -> Line {
-  proved require reach.is_true_of(map, start, mode)
+fn mode_line(map: Keymap, old_table: OldTable, mode: Size, access: Access) -> Line {
+  proved require access.is_true_of(map, start, mode)
   claim if succeeds { describes_mode(map, result, mode) }
 
   layering = if map.modes[mode].beneath.first() is some(lower) {
@@ -100,14 +100,14 @@ fn mode_line(map: Keymap, old_table: OldTable, mode: Size, reach: Access) -> Lin
   }
 
   typing = if map.modes[mode].is_silent { "does not type" } else { "types" }
-  ways = match reach {
-    :open(_, _) if mode == start => "You start there."
-    :open(way_in, way_back) => {
+  ways = match access {
+    :two_way(_, _) if mode == start => "You start there."
+    :two_way(way_in, way_back) => {
       "{instruction(map, old_table, way_in)} It has a way back. "
         + instruction(map, old_table, way_back)
     }
-    :trap(way_in) => "It has no way back. {instruction(map, old_table, way_in)}"
-    :unreachable => "You cannot enter it."
+    :one_way(way_in) => "It has no way back. {instruction(map, old_table, way_in)}"
+    :no_way_in => "You cannot enter it."
   }
 
   prove routes.leads(map, [], start, start)

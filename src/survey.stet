@@ -5,28 +5,35 @@ import ./keymap { Keymap, start }
 import ./routes { Route, can_reach, easiest, is_way, leads, routes_from, runs_nothing }
 import ./winners { Move, are_all_moves, find_moves, fires }
 
-pub type Access = open(way_in: Route, way_back: Route) | trap(way_in: Route) | unreachable
+// How a mode is joined to home. `accesses` is always a list of these, with one for each mode.
+pub type Access =
+  | two_way(way_in: Route, way_back: Route)
+  | one_way(way_in: Route)  // If home is the first mode, this is a trap.
+  | no_way_in               // If home is the first mode, this is unreachable or only inherited.
 
+// Whether a command can be run from the first mode.
 pub type Standing =
   | usable(Route)
-  | trapped(Route)   // It can only be reached in modes with no way back.
-  | hidden           // A reachable mode has a binding for it, but other bindings always win.
-  | hidden_in_reach  // The same, except that it can be run in a mode that can't be reached.
-  | unreachable      // Only modes that can't be reached have a binding for it.
+  | trapped(Route)   // It can only be run in traps.
+  | hidden           // A mode that can be entered has a binding for it, but others always win.
+  | hidden_in_reach  // The same, except that it can be run in a mode that can't be entered.
+  | unreachable      // Only unreachable modes have a binding for it.
   | unbound
 
-pub data Survey { moves: List<Move>, modes: List<Access>, commands: List<Standing> }
+pub data Survey { moves: List<Move>, accesses: List<Access>, commands: List<Standing> }
 
 pub spec fn Access.is_true_of(self, map: Keymap, home: Size, mode: Size) -> Bool {
   match self {
-    :open(way_in, way_back) => is_way(map, home, mode, way_in) and is_way(map, mode, home, way_back)
-    :trap(way_in) => is_way(map, home, mode, way_in) and not can_reach(map, mode, home)
-    :unreachable => not can_reach(map, home, mode)
+    :two_way(way_in, way_back) =>
+      is_way(map, home, mode, way_in) and is_way(map, mode, home, way_back)
+    :one_way(way_in) => is_way(map, home, mode, way_in) and not can_reach(map, mode, home)
+    :no_way_in => not can_reach(map, home, mode)
   }
 }
 
-pub spec fn are_all_modes(map: Keymap, home: Size, modes: [Access]) -> Bool {
-  modes.size == map.modes.size and every mode, reach in modes { reach.is_true_of(map, home, mode) }
+pub spec fn are_all_modes(map: Keymap, home: Size, accesses: [Access]) -> Bool {
+  accesses.size == map.modes.size
+    and every mode, access in accesses { access.is_true_of(map, home, mode) }
 }
 
 pub spec fn Standing.is_true_of(self, map: Keymap, command: Size) -> Bool {
@@ -92,52 +99,52 @@ pub spec fn is_in_reach(map: Keymap, layer: Size) -> Bool {
 pub fn Survey.new(map: Keymap) -> Survey {
   claim terminates
   claim are_all_moves(map, result.moves)
-  claim result.modes.size == map.modes.size and result.commands.size == map.commands.size
-  claim every mode, reach in result.modes { reach.is_true_of(map, start, mode) }
+  claim are_all_modes(map, start, result.accesses)
+  claim result.commands.size == map.commands.size
   claim every command, found in result.commands { found.is_true_of(map, command) }
 
   // Whatever has been pressed, there's a way back or there's a warning.
   claim every walk: [Move], mode: Size {
     if leads(map, walk, start, mode) {
-      can_reach(map, mode, start) or result.modes[mode] is :trap(_)
+      can_reach(map, mode, start) or result.accesses[mode] is :one_way(_)
     }
   }
 
   moves = find_moves(map)
-  modes = access_from(map, moves, start)
+  accesses = access_from(map, moves, start)
   var commands = List<Standing>()
   for command in 0..map.commands.size {
     invariant commands.size == command
       and every done, found in commands { found.is_true_of(map, done) }
 
-    commands.push(standing_of(map, moves, modes, command))
+    commands.push(standing_of(map, moves, accesses, command))
   }
 
-  Survey { moves, modes, commands }
+  Survey { moves, accesses, commands }
 }
 
 pub fn access_from(map: Keymap, moves: [Move], home: Size) -> List<Access> {
   proved require are_all_moves(map, moves) and home < map.modes.size
   claim are_all_modes(map, home, result)
 
-  var modes = List<Access>()
+  var accesses = List<Access>()
   for mode, way_in in routes_from(map, moves, home) {
-    invariant modes.size == mode
-      and every done, reach in modes { reach.is_true_of(map, home, done) }
+    invariant accesses.size == mode
+      and every done, access in accesses { access.is_true_of(map, home, done) }
 
-    modes.push(access(map, moves, home, mode, way_in))
+    accesses.push(access_to(map, moves, home, mode, way_in))
   }
 
-  modes
+  accesses
 }
 
-fn access(map: Keymap, moves: [Move], home: Size, mode: Size, way_in: Route?) -> Access {
+fn access_to(map: Keymap, moves: [Move], home: Size, mode: Size, way_in: Route?) -> Access {
   proved require are_all_moves(map, moves) and is_way(map, home, mode, way_in)
   claim result.is_true_of(map, home, mode)
 
-  route = way_in else return :unreachable
+  route = way_in else return :no_way_in
   ways_out = routes_from(map, moves, mode)
-  if ways_out[home] is some(way_back) { :open(route, way_back) } else { :trap(route) }
+  if ways_out[home] is some(way_back) { :two_way(route, way_back) } else { :one_way(route) }
 }
 
 // Returns the easiest way to run the command, among those with a way back if there are any.
@@ -145,10 +152,10 @@ pub fn way_to_run(
   map: Keymap,
   moves: [Move],
   home: Size,
-  modes: [Access],
+  accesses: [Access],
   command: Size,
 ) -> Route? {
-  proved require are_all_moves(map, moves) and are_all_modes(map, home, modes)
+  proved require are_all_moves(map, moves) and are_all_modes(map, home, accesses)
   claim if result is some(route) { runs(map, home, route, command) }
   claim every mode: Size {
     if can_reach(map, home, mode) and has_keys_in(map, mode, command) {
@@ -158,49 +165,55 @@ pub fn way_to_run(
 
   last_moves = moves.filter(move => map.bindings[move.binding].action == :run(command))
 
-  easiest(map, modes.map(mode => mode.safe_way_in()), last_moves)
-    else easiest(map, modes.map(mode => mode.way_into_trap()), last_moves)
+  easiest(map, accesses.map(access => access.way_in_if_two_way()), last_moves)
+    else easiest(map, accesses.map(access => access.way_in_if_one_way()), last_moves)
 }
 
-pub fn standing_of(map: Keymap, moves: [Move], modes: [Access], command: Size) -> Standing {
-  proved require are_all_moves(map, moves) and are_all_modes(map, start, modes)
+pub fn standing_of(map: Keymap, moves: [Move], accesses: [Access], command: Size) -> Standing {
+  proved require are_all_moves(map, moves) and are_all_modes(map, start, accesses)
   claim result.is_true_of(map, command)
 
-  route =
-    way_to_run(map, moves, start, modes, command) else return why_lost(map, moves, modes, command)
+  route = way_to_run(map, moves, start, accesses, command)
+    else return why_lost(map, moves, accesses, command)
 
-  if modes[route.end] is :trap(_) { :trapped(route) } else { :usable(route) }
+  if accesses[route.end] is :one_way(_) { :trapped(route) } else { :usable(route) }
 }
 
-fn Access.way_into_trap(self) -> Route? {
-  if self is :trap(way_in) { way_in } else { none }
+fn Access.way_in_if_one_way(self) -> Route? {
+  if self is :one_way(way_in) { way_in } else { none }
 }
 
-fn Access.safe_way_in(self) -> Route? {
-  if self is :open(way_in, _) { way_in } else { none }
+fn Access.way_in_if_two_way(self) -> Route? {
+  if self is :two_way(way_in, _) { way_in } else { none }
 }
 
-// Whether a reachable mode has this mode's bindings. A mode that's never entered may still lie
-// beneath one that is.
-pub fn is_in_use(map: Keymap, modes: [Access], layer: Size) -> Bool {
-  proved require are_all_modes(map, start, modes)
-  claim result == is_in_reach(map, layer)
+// Whether the mode can't be entered, and lies beneath none that can.
+pub fn is_unreachable(map: Keymap, accesses: [Access], mode: Size) -> Bool {
+  proved require are_all_modes(map, start, accesses)
+  claim result == not is_in_reach(map, mode)
 
-  for mode, reach in modes {
-    if reach is not :unreachable and map.has_layer(mode, layer) { return true }
+  for other, access in accesses {
+    if access is not :no_way_in and map.has_layer(other, mode) { return false }
   }
 
-  false
+  true
 }
 
-fn why_lost(map: Keymap, moves: [Move], modes: [Access], command: Size) -> Standing {
-  proved require are_all_modes(map, start, modes) and not can_run(map, command)
+// Whether the mode can't be entered, but lies beneath one that can.
+pub fn is_only_inherited(map: Keymap, accesses: [Access], mode: Size) -> Bool {
+  proved require are_all_modes(map, start, accesses)
+
+  accesses[mode] is :no_way_in and not is_unreachable(map, accesses, mode)
+}
+
+fn why_lost(map: Keymap, moves: [Move], accesses: [Access], command: Size) -> Standing {
+  proved require are_all_modes(map, start, accesses) and not can_run(map, command)
   proved require are_all_moves(map, moves)
   claim result.is_true_of(map, command)
 
   bindings = map.bindings.filter(binding => binding.action == :run(command))
   if bindings.is_empty() { return :unbound }
-  if not bindings.any(binding => is_in_use(map, modes, binding.mode)) { return :unreachable }
+  if bindings.all(binding => is_unreachable(map, accesses, binding.mode)) { return :unreachable }
 
   has_moves = moves.any(move => map.bindings[move.binding].action == :run(command))
   if has_moves { :hidden_in_reach } else { :hidden }

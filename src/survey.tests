@@ -12,7 +12,7 @@ test "a way back that's hidden doesn't count, and nor does going round in a circ
     bind b s1 enter a
     bind c s1 enter b
     """))
-  expect found.modes is [:open(_, _), :trap(_), :trap(_)]
+  expect found.accesses is [:two_way(_, _), :one_way(_), :one_way(_)]
 }
 
 test "a way back may be inherited, and may lead through another mode" {
@@ -24,7 +24,7 @@ test "a way back may be inherited, and may lead through another mode" {
     bind a s2 enter c
     bind c s3 enter a
     """))
-  expect found.modes[1] is :open(_, way_back) and bindings_of(way_back) == [1, 2]
+  expect found.accesses[1] is :two_way(_, way_back) and bindings_of(way_back) == [1, 2]
 }
 
 test "a longer sequence is preferred to one that ends in a trap, and then fewer keys are" {
@@ -75,14 +75,14 @@ test "the survey agrees with trying everything on the old lookup" (seed: u64) {
   source = random_source(seed)
   found = Survey(keymap_of(source))
   trials = try_everything(source)
-  chords = distances(trials, found.modes.size)
+  chords = distances(trials, found.accesses.size)
 
-  for mode, reach in found.modes {
-    match reach {
-      :open(way_in, way_back) =>
+  for mode, access in found.accesses {
+    match access {
+      :two_way(way_in, way_back) =>
         expect (way_in.effort.0, way_back.effort.0) == (chords[0][mode], chords[mode][0])
-      :trap(way_in) => expect (way_in.effort.0, too_far) == (chords[0][mode], chords[mode][0])
-      :unreachable => expect chords[0][mode] == too_far
+      :one_way(way_in) => expect (way_in.effort.0, too_far) == (chords[0][mode], chords[mode][0])
+      :no_way_in => expect chords[0][mode] == too_far
     }
   }
 
@@ -123,7 +123,7 @@ test "from another home, keys with a way back to it are preferred, even inside a
     bind far s1 enter home
     """)
   moves = find_moves(map)
-  modes = access_from(map, moves, 1)
-  expect modes is [:unreachable, :open(_, _), :trap(_), :open(_, _)]
-  expect way_to_run(map, moves, 1, modes, 0) is some(route) and bindings_of(route) == [3, 5]
+  accesses = access_from(map, moves, 1)
+  expect accesses is [:no_way_in, :two_way(_, _), :one_way(_), :two_way(_, _)]
+  expect way_to_run(map, moves, 1, accesses, 0) is some(route) and bindings_of(route) == [3, 5]
 }

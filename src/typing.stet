@@ -2,7 +2,7 @@
 import ./chords { Chord, Presses, all_keys, space }
 import ./keymap { Keymap, start }
 import ./routes { can_reach }
-import ./survey { Access, are_all_modes, is_in_reach, is_in_use }
+import ./survey { Access, are_all_modes, is_in_reach, is_only_inherited }
 import ./winners { applies }
 
 // Because of the binding, none of these chords types in any of these modes. That includes a binding
@@ -38,9 +38,9 @@ pub spec fn takes_typing(map: Keymap, spare: [Chord], binding: Size) -> Bool {
   }
 }
 
-pub fn takeover(map: Keymap, reach: [Access], spare: [Chord], binding: Size) -> Takeover? {
+pub fn takeover(map: Keymap, accesses: [Access], spare: [Chord], binding: Size) -> Takeover? {
   require binding < map.bindings.size
-  proved require are_all_modes(map, start, reach)
+  proved require are_all_modes(map, start, accesses)
   claim (result is not none) == takes_typing(map, spare, binding)
   claim every mode: Size, presses: Presses {
     if would_type(map, mode, presses & all_keys)
@@ -78,7 +78,7 @@ pub fn takeover(map: Keymap, reach: [Access], spare: [Chord], binding: Size) -> 
   }
 
   own = map.bindings[binding]
-  modes = typing_modes(map, reach, own.mode)
+  modes = typing_modes(map, accesses, own.mode)
   taken = typing_chords().filter(chord => own.pattern.begins_with(chord) and not spare.has(chord))
 
   prove every chord: Chord {
@@ -98,8 +98,8 @@ pub fn takeover(map: Keymap, reach: [Access], spare: [Chord], binding: Size) -> 
 }
 
 // The modes that have the layer's bindings, and typing for them to take over.
-fn typing_modes(map: Keymap, reach: [Access], layer: Size) -> List<Size> {
-  proved require are_all_modes(map, start, reach)
+fn typing_modes(map: Keymap, accesses: [Access], layer: Size) -> List<Size> {
+  proved require are_all_modes(map, start, accesses)
   claim every mode: Size {
     result.has(mode)
       == (mode < map.modes.size
@@ -111,7 +111,7 @@ fn typing_modes(map: Keymap, reach: [Access], layer: Size) -> List<Size> {
   var found = List<Size>()
   for at, mode in map.modes {
     if mode.is_silent or not map.has_layer(at, layer) { continue }
-    if reach[at] is :unreachable and is_in_use(map, reach, at) { continue }
+    if is_only_inherited(map, accesses, at) { continue }
     found.push(at)
   }
 

@@ -27,7 +27,7 @@ test "a binding takes just the chords that stop typing when it's added to an emp
     stopped = typed.filter(((mode, chord)) => bound.replay(mode, [chord]) != [:typed])
     for spare in [List<Chord>(), random_spare(seed)] {
       lost = stopped.filter(((_, chord)) => not spare.has(chord))
-      if takeover(map, Survey(map).modes, spare, binding) is some(found) {
+      if takeover(map, Survey(map).accesses, spare, binding) is some(found) {
         expect lost != []
           and lost == found.modes.flat_map(mode => found.taken.map(chord => (mode, chord)))
       } else {

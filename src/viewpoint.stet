@@ -9,13 +9,14 @@ import ./survey { Access, access_from, are_all_modes }
 import ./truth { finishes_safely, is_framed }
 import ./winners { Move, are_all_moves, find_harmless, find_moves }
 
-pub data Viewpoint { home: Size, moves: List<Move>, from_start: List<Access> }
+// `accesses` are from the first mode, as in a Survey, and not from `home`.
+pub data Viewpoint { home: Size, moves: List<Move>, accesses: List<Access> }
 
 pub spec fn Viewpoint.is_true_of(self, map: Keymap) -> Bool {
   @home < map.modes.size
     and can_reach(map, start, @home)
     and are_all_moves(map, @moves)
-    and are_all_modes(map, start, @from_start)
+    and are_all_modes(map, start, @accesses)
 }
 
 // Returns none if nobody can be in that mode.
@@ -25,9 +26,9 @@ pub fn Viewpoint.in_mode(map: Keymap, home: Size) -> Viewpoint? {
   claim if result is some(view) { view.home == home and view.is_true_of(map) }
 
   moves = find_moves(map)
-  from_start = access_from(map, moves, start)
-  if from_start[home] is :unreachable { return none }
-  Viewpoint { home, moves, from_start }
+  accesses = access_from(map, moves, start)
+  if accesses[home] is :no_way_in { return none }
+  Viewpoint { home, moves, accesses }
 }
 
 // Puts any warnings before an answer whose keys stop in the mode `end`, and any way back after it.
@@ -47,7 +48,7 @@ pub fn Viewpoint.frame(
   home = mode_name(map, @home)
   there = mode_name(map, end)
   var lines = List<Line>()
-  if @from_start[@home] is :trap(_) { lines.push("You are in {home}, which has no way back.") }
+  if @accesses[@home] is :one_way(_) { lines.push("You are in {home}, which has no way back.") }
 
   way_back = @way_back(map, end)
   if way_back is none {
