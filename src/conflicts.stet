@@ -4,7 +4,7 @@ import ./examples { first_chord_example, move_example }
 import ./keymap { Binding, Keymap, start }
 import ./legacy { OldTable }
 import ./losses { Loss, are_all_losses, find_losses }
-import ./reference { command_line, instruction }
+import ./sentences { command_line, instruction, verdict }
 import ./speech { Line, binding_name, mode_name, spoken_list }
 import ./survey { Access, Standing, Survey, are_all_modes, is_unreachable }
 import ./truth {
@@ -249,13 +249,4 @@ fn loss_line(map: Keymap, old_table: OldTable, accesses: [Access], loss: Loss) -
   "{binding_name(map, loss.binding)} {fate}. "
     + "{verdict(map, loss.instead.binding, loss.binding)} "
     + move_example(map, old_table, accesses, loss.instead)
-}
-
-pub fn verdict(map: Keymap, rival: Size, loser: Size) -> Text {
-  "Binding {rival + 1} wins because {why_it_wins(map.bindings[rival], map.bindings[loser])}."
-}
-
-fn why_it_wins(rival: Binding, loser: Binding) -> Text {
-  if rival.length < loser.length { return "it is shorter" }
-  if rival.mode != loser.mode { "its mode lies above" } else { "it comes first" }
 }

@@ -10,11 +10,7 @@ pub type Ending = fired(binding: Size) | typed | ignored | waiting
 pub data Group { mode: Size, presses: Presses, length: Length, ending: Ending }
 
 pub fn Group.mode_after(self, map: Keymap) -> Size {
-  if @ending is :fired(binding) and map.bindings[binding].action is :enter(mode) {
-    mode
-  } else {
-    @mode
-  }
+  if @ending is :fired(binding) { map.mode_after(@mode, binding) } else { @mode }
 }
 
 // The sequences that the group may yet become, if the lookup is waiting for more.

@@ -1,8 +1,8 @@
 // How to run one command or enter one mode, from the mode that the listener is in.
 import ./keymap { Action, Keymap }
 import ./legacy { OldTable }
-import ./reference { command_line, instruction }
 import ./routes { Route, is_way, routes_from }
+import ./sentences { command_line, instruction }
 import ./speech { Line, command_name, mode_name }
 import ./survey { access_from, runs, standing_of, way_to_run }
 import ./truth { answers_how, can_do, denies, is_best_end }

@@ -1,4 +1,5 @@
 import ./legacy { Legacy }
+import ./reference
 import ./worlds {
   distances, expect_frame, expect_way, follow, keymap_of, number_between, random_source, too_far,
   try_everything,

@@ -40,3 +40,11 @@ pub data Keymap { modes: List<Mode>, commands: List<Name>, bindings: List<Bindin
 pub fn Keymap.has_layer(self, mode: Size, layer: Size) -> Bool {
   layer == mode or @modes[mode].beneath.has(layer)
 }
+
+// The mode that the keyboard is in after the binding fires in `mode`.
+pub fn Keymap.mode_after(self, mode: Size, binding: Size) -> Size {
+  match @bindings[binding].action {
+    :run(_) => mode
+    :enter(entered) => entered
+  }
+}

@@ -35,12 +35,7 @@ pub spec fn is_way(map: Keymap, origin: Size, end: Size, found: Route?) -> Bool 
   }
 }
 
-pub fn mode_after(map: Keymap, move: Move) -> Size {
-  match map.bindings[move.binding].action {
-    :run(_) => move.mode
-    :enter(mode) => mode
-  }
-}
+fn end_of(map: Keymap, move: Move) -> Size { map.mode_after(move.mode, move.binding) }
 
 fn Route.effort_with(self, map: Keymap, move: Move) -> Effort {
   (@effort.0 + map.bindings[move.binding].length, @effort.1 + move.presses.count_ones())
@@ -51,7 +46,7 @@ pub spec fn extends(map: Keymap, routes: [Route?], move: Move, found: Route) -> 
     and move.binding < map.bindings.size
     and routes[move.mode] is some(route)
     and found.moves == route.moves + [move]
-    and found.end == mode_after(map, move)
+    and found.end == end_of(map, move)
 }
 
 // Returns the easiest way to make one of `moves`, given a route to each mode that may be used.
@@ -69,7 +64,7 @@ pub fn easiest(map: Keymap, routes: [Route?], moves: [Move]) -> Route? {
     route = routes[move.mode] else continue
     effort = route.effort_with(map, move)
     if best is some(known) and known.effort <= effort { continue }
-    best = Route { moves: route.moves + [move], end: mode_after(map, move), effort }
+    best = Route { moves: route.moves + [move], end: end_of(map, move), effort }
   }
 
   best
@@ -91,7 +86,7 @@ pub fn routes_from(map: Keymap, moves: [Move], origin: Size) -> List<Route?> {
     }
 
     onward =
-      moves.filter(move => routes[move.mode] is not none and routes[mode_after(map, move)] is none)
+      moves.filter(move => routes[move.mode] is not none and routes[end_of(map, move)] is none)
     route = easiest(map, routes, onward) else {
       prove every walk: [Move], end: Size {
         if leads(map, walk, origin, end) { end < routes.size and routes[end] is not none }
@@ -118,7 +113,7 @@ proof fn no_walk_escapes(
   require are_all_moves(map, moves) and routes.size == map.modes.size
   require origin < routes.size and routes[origin] is not none
   require every move in moves {
-    if routes[move.mode] is not none { routes[mode_after(map, move)] is not none }
+    if routes[move.mode] is not none { routes[end_of(map, move)] is not none }
   }
 
   claim if leads(map, walk, origin, end) { end < routes.size and routes[end] is not none }

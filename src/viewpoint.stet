@@ -2,8 +2,8 @@
 import ./chords { Pattern, Presses }
 import ./keymap { Keymap, start }
 import ./legacy { OldTable }
-import ./reference { instruction }
 import ./routes { Route, can_reach, is_way, routes_from }
+import ./sentences { instruction }
 import ./speech { Line, mode_name }
 import ./survey { Access, access_from, are_all_modes }
 import ./truth { finishes_safely, is_framed }

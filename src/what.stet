@@ -1,10 +1,10 @@
 // What some chords do from the mode that the listener is in, and which bindings lose them.
 import ./chords { Chord, unpack }
-import ./conflicts { verdict }
 import ./directions { Directions }
 import ./groups { Group, find_groups }
 import ./keymap { Keymap }
 import ./legacy { OldTable }
+import ./sentences { verdict }
 import ./speech { Line, binding_name, mode_name }
 import ./truth { is_framed }
 import ./typing { types_if_unbound }
