@@ -1,6 +1,6 @@
 // The spoken list of conflicts, with the most serious first.
 import ./chords { Chord }
-import ./examples { first_chord_example, move_example }
+import ./examples { Examples }
 import ./keymap { Binding, Keymap, start }
 import ./legacy { OldTable }
 import ./losses { Loss, are_all_losses, find_losses }
@@ -23,12 +23,13 @@ pub fn Report.new(map: Keymap, old_table: OldTable, spare: [Chord]) -> Report {
 
   found = Survey(map)
   losses = find_losses(map, found.moves)
+  var examples = Examples(map, old_table, found.accesses)
   conflicts = trap_lines(map, old_table, found.accesses)
-    + takeover_lines(map, old_table, found.accesses, spare)
+    + takeover_lines(map, found.accesses, spare, edit examples)
     + lost_command_lines(map, old_table, found.commands)
     + lost_mode_lines(map, found.accesses)
-    + hidden_binding_lines(map, old_table, found.accesses, losses)
-  Report { conflicts, overlaps: overlap_lines(map, old_table, found.accesses, losses) }
+    + hidden_binding_lines(map, losses, examples)
+  Report { conflicts, overlaps: overlap_lines(map, losses, examples) }
 }
 
 fn trap_lines(map: Keymap, old_table: OldTable, accesses: [Access]) -> List<Line> {
@@ -56,19 +57,19 @@ fn trap_lines(map: Keymap, old_table: OldTable, accesses: [Access]) -> List<Line
 
 fn takeover_lines(
   map: Keymap,
-  old_table: OldTable,
   accesses: [Access],
   spare: [Chord],
+  edit examples: Examples,
 ) -> List<Line> {
   proved require are_all_modes(map, start, accesses)
   claim if succeeds {
     are_conflicts(map, spare, result) and covers(map, spare, result, :takeover, map.bindings.size)
   }
 
-  var lines = List<Line>(), known = FirstChordExamples()
+  var lines = List<Line>()
   for binding in 0..map.bindings.size {
     taking = takeover(map, accesses, spare, binding) else continue
-    lines.push(takeover_line(map, old_table, accesses, taking, edit known))
+    lines.push(takeover_line(map, taking, edit examples))
   }
 
   lines
@@ -107,13 +108,8 @@ fn lost_mode_lines(map: Keymap, accesses: [Access]) -> List<Line> {
   lines
 }
 
-fn hidden_binding_lines(
-  map: Keymap,
-  old_table: OldTable,
-  accesses: [Access],
-  losses: [Loss],
-) -> List<Line> {
-  proved require are_all_modes(map, start, accesses) and are_all_losses(map, losses)
+fn hidden_binding_lines(map: Keymap, losses: [Loss], examples: Examples) -> List<Line> {
+  proved require are_all_losses(map, losses)
   claim if succeeds {
     every spare: [Chord] {
       are_conflicts(map, spare, result)
@@ -129,19 +125,14 @@ fn hidden_binding_lines(
       }
     }
 
-    if loss.extent is :hidden { lines.push(loss_line(map, old_table, accesses, loss)) }
+    if loss.extent is :hidden { lines.push(loss_line(map, loss, examples)) }
   }
 
   lines
 }
 
-fn overlap_lines(
-  map: Keymap,
-  old_table: OldTable,
-  accesses: [Access],
-  losses: [Loss],
-) -> List<Line> {
-  proved require are_all_modes(map, start, accesses) and are_all_losses(map, losses)
+fn overlap_lines(map: Keymap, losses: [Loss], examples: Examples) -> List<Line> {
+  proved require are_all_losses(map, losses)
   claim if succeeds { covers_overlaps(map, result) }
 
   var lines = List<Line>()
@@ -154,7 +145,7 @@ fn overlap_lines(
       }
     }
 
-    if loss.extent is not :hidden { lines.push(loss_line(map, old_table, accesses, loss)) }
+    if loss.extent is not :hidden { lines.push(loss_line(map, loss, examples)) }
   }
 
   lines
@@ -194,17 +185,7 @@ pub fn Report.lines(self) -> List<Line> {
   lines
 }
 
-// Thousands of sequences may begin with one chord in one mode, and its warning takes a search.
-type FirstChordExamples = Map<(Size, Chord), Text>
-
-fn takeover_line(
-  map: Keymap,
-  old_table: OldTable,
-  accesses: [Access],
-  taking: Takeover,
-  edit known: FirstChordExamples,
-) -> Line {
-  proved require are_all_modes(map, start, accesses)
+fn takeover_line(map: Keymap, taking: Takeover, edit examples: Examples) -> Line {
   claim if succeeds { announces(map, result, :takeover, taking.binding) }
 
   names = spoken_list(taking.modes.map(mode => mode_name(map, mode)))
@@ -218,19 +199,16 @@ fn takeover_line(
       line += "Binding {move.binding + 1} takes the following chord too. "
     }
 
-    line += move_example(map, old_table, accesses, move)
+    line += examples.for_move(move)
   } else {
-    line += known.get_or_insert_by(
-      (mode, chord),
-      () => first_chord_example(map, old_table, accesses, mode, chord),
-    )
+    line += examples.for_first_chord(mode, chord)
   }
 
   line  // allow(slow-guard): Each line is checked once for being speakable, as it's meant to be.
 }
 
-fn loss_line(map: Keymap, old_table: OldTable, accesses: [Access], loss: Loss) -> Line {
-  proved require are_all_modes(map, start, accesses) and loss.is_true_of(map)
+fn loss_line(map: Keymap, loss: Loss, examples: Examples) -> Line {
+  proved require loss.is_true_of(map)
   claim if succeeds {
     if loss.extent is :hidden {
       announces(map, result, :hidden_binding, loss.binding)
@@ -248,5 +226,5 @@ fn loss_line(map: Keymap, old_table: OldTable, accesses: [Access], loss: Loss) -
 
   "{binding_name(map, loss.binding)} {fate}. "
     + "{verdict(map, loss.instead.binding, loss.binding)} "
-    + move_example(map, old_table, accesses, loss.instead)
+    + examples.for_move(loss.instead)
 }

@@ -1,5 +1,6 @@
 // The mode that a question is asked from, and what every answer says about getting back to it.
 import ./chords { Pattern, Presses }
+import ./dead_ends { find_way_out, warning }
 import ./keymap { Keymap, start }
 import ./legacy { OldTable }
 import ./routes { Route, can_reach, is_way, routes_from }
@@ -7,7 +8,7 @@ import ./sentences { instruction }
 import ./speech { Line, mode_name }
 import ./survey { Access, access_from, are_all_modes }
 import ./truth { finishes_safely, is_framed }
-import ./winners { Move, are_all_moves, find_harmless, find_moves }
+import ./winners { Move, are_all_moves, find_moves }
 
 // `accesses` are from the first mode, as in a Survey, and not from `home`.
 pub data Viewpoint { home: Size, moves: List<Move>, accesses: List<Access> }
@@ -45,21 +46,21 @@ pub fn Viewpoint.frame(
   proved require @is_true_of(map)
   claim if succeeds { is_framed(map, @home, result, answer, end, unfinished) }
 
-  home = mode_name(map, @home)
-  there = mode_name(map, end)
   var lines = List<Line>()
-  if @accesses[@home] is :one_way(_) { lines.push("You are in {home}, which has no way back.") }
+  if @accesses[@home] is :one_way(_) {
+    lines.push("You are in {mode_name(map, @home)}, which has no way back.")
+  }
 
   way_back = @way_back(map, end)
   if way_back is none {
-    lines.push("These keys leave you in {there}, which has no way back to {home}.")
+    lines.push(warning(map, :mode(end), @home))
   } else if unfinished is some(begun) and @safe_finish(map, end, begun) is none {
-    lines.push("These keys leave you in an unfinished sequence, which has no way back to {home}.")
+    lines.push(warning(map, :unfinished_sequence, @home))
   }
 
   lines.extend(answer)
   if end != @home and unfinished is none and way_back is some(route) {
-    lines.push("That leaves you in {there}. {instruction(map, old_table, route)}")
+    lines.push("That leaves you in {mode_name(map, end)}. {instruction(map, old_table, route)}")
   }
 
   lines
@@ -72,8 +73,7 @@ fn Viewpoint.way_back(self, map: Keymap, mode: Size) -> Route? {
   routes_from(map, @moves, mode)[@home]
 }
 
-// The lookup has no timer, so a sequence that's begun has to be finished or spoiled. This finds
-// keys that do either, and enter no mode that lacks a way back.
+// Finds keys that end the sequence, and enter no mode that lacks a way back to home.
 fn Viewpoint.safe_finish(self, map: Keymap, mode: Size, begun: Pattern) -> Presses? {
   proved require @is_true_of(map) and mode < map.modes.size
   claim if result is some(presses) { finishes_safely(map, @home, mode, begun, presses) }
@@ -81,7 +81,6 @@ fn Viewpoint.safe_finish(self, map: Keymap, mode: Size, begun: Pattern) -> Press
     every presses: Presses { not finishes_safely(map, @home, mode, begun, presses) }
   }
 
-  has_way_back = List.filled_by(map.modes.size, other => @way_back(map, other) is not none)
-  is_harmful = map.bindings.map(own => own.action is :enter(other) and not has_way_back[other])
-  find_harmless(map, mode, begun, is_harmful)
+  is_harmful = List.filled_by(map.modes.size, other => @way_back(map, other) is none)
+  find_way_out(map, mode, begun, is_harmful)
 }
