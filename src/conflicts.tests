@@ -1,9 +1,9 @@
 import random
 import ./legacy { Legacy }
-import ./worlds {
-  Trial, between, distances, endings, follow, heard_chord, keymap_of, mode_number, number_between,
-  random_source, random_spare, source_of, too_far, try_everything, wide_keymap,
-}
+import ./listener { between, follow, heard_chord, number_between }
+import ./sources { keymap_of, source_of }
+import ./trials { Trial, endings, find_distances, too_far, try_everything }
+import ./worlds { mode_number, random_source, random_spare, wide_keymap }
 
 fn report_of(source: Str, spare: [Chord] = []) -> Report {
   Report(keymap_of(source), OldTable.load(Legacy.pack(source)), spare)
@@ -180,10 +180,10 @@ test "a binding that enters a mode can take over typing, and a silent upper mode
 
 // A slow model of how each conflict's line begins, from trying everything on the old lookup.
 fn expected_openings(map: Keymap, spare: [Chord], trials: [Trial]) -> List<Text> {
-  chords = distances(trials, map.modes.size)
+  distances = find_distances(trials, map.modes.size)
   modes = List.filled_by(map.modes.size, mode => Size(mode))
-  reached = modes.filter(mode => chords[0][mode] < too_far)
-  traps = reached.filter(mode => chords[mode][0] == too_far)
+  reached = modes.filter(mode => distances[0][mode] < too_far)
+  traps = reached.filter(mode => distances[mode][0] == too_far)
   in_use = reached.flat_map(mode => [mode] + map.modes[mode].beneath)
   only_inherited = in_use.filter(mode => not reached.has(mode))
 
@@ -337,8 +337,9 @@ test "the warning depends on the mode that's entered, and not on where the examp
 // Tries the keys of every line on the old lookup, to see which warning has to come before them.
 fn expect_warnings(source: Str, spare: [Chord]) {
   trials = try_everything(source)
-  chords = distances(trials, source.count("mode "))
-  is_trap = List.filled_by(chords.size, at => chords[0][at] < too_far and chords[at][0] == too_far)
+  distances = find_distances(trials, source.count("mode "))
+  is_trap =
+    List.filled_by(distances.size, at => distances[0][at] < too_far and distances[at][0] == too_far)
   old_table = OldTable.load(Legacy.pack(source))
   for line in report_of(source, spare).lines() {
     if line.cut_text(", pressing ") is (opening, some(rest)) {

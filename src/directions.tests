@@ -1,5 +1,6 @@
 import ./legacy { Legacy }
-import ./worlds { heard_chord, keymap_of }
+import ./listener { heard_chord }
+import ./sources { keymap_of }
 
 expect spoken_chord(0x100) == "space"
 expect spoken_chord(0x080) == "dot 8"

@@ -1,7 +1,8 @@
 import random
 import ./chords { unpack }
 import ./legacy { Legacy, OldTable }
-import ./worlds { keymap_of, random_presses, random_source, source_of, wide_keymap }
+import ./sources { keymap_of, source_of }
+import ./worlds { random_presses, random_source, wide_keymap }
 
 test "a wrong chord ends a group and isn't tried again, and only the last group can wait" {
   map = keymap_of("mode a\nmode b over a silent\nbind a 1 2 2 2 enter b")

@@ -1,9 +1,10 @@
+import ./answers { expect_frame, expect_way }
 import ./legacy { Legacy }
+import ./listener { follow, number_between }
 import ./reference
-import ./worlds {
-  distances, expect_frame, expect_way, follow, keymap_of, number_between, random_source, too_far,
-  try_everything,
-}
+import ./sources { keymap_of }
+import ./trials { find_distances, too_far, try_everything }
+import ./worlds { random_source }
 
 const keys: Str = embed "../examples/keys.txt"
 
@@ -50,19 +51,19 @@ test "the ways to run a command agree with trying everything on the old lookup" 
   map = keymap_of(source)
   old_table = OldTable.load(Legacy.pack(source))
   trials = try_everything(source)
-  chords = distances(trials, map.modes.size)
+  distances = find_distances(trials, map.modes.size)
   for command, listed in reference.reference(map, old_table)[2..2 + map.commands.size] {
     firings = trials.filter(trial => trial.answer is :ran(firing) and firing.target == "c{command}")
     for home in 0..map.modes.size {
-      if chords[0][home] == too_far { continue }
+      if distances[0][home] == too_far { continue }
 
       advice = ask(source, home, :run(command))
-      near = firings.filter(trial => chords[home][trial.mode] < too_far)
+      near = firings.filter(trial => distances[home][trial.mode] < too_far)
       expect advice.is_possible == (near != [])
       if near == [] {
         var answer: List<Text> = ["You cannot run c{command} from m{home} mode."]
-        if firings.all(trial => chords[0][trial.mode] == too_far) { answer.push(listed) }
-        expect_frame(old_table, chords, home, advice.lines, answer, home)
+        if firings.all(trial => distances[0][trial.mode] == too_far) { answer.push(listed) }
+        expect_frame(old_table, distances, home, advice.lines, answer, home)
         continue
       }
 
@@ -71,13 +72,13 @@ test "the ways to run a command agree with trying everything on the old lookup" 
       follow(old_table, home, spoken, "run c{command}")
       entered = spoken.split_text(", then ").filter(step => step.contains(" to enter "))
       end = entered.last().map(step => number_between(step, " to enter m", " ")) else home
-      expect_frame(old_table, chords, home, advice.lines, [line], end)
+      expect_frame(old_table, distances, home, advice.lines, [line], end)
 
-      safe = near.filter(trial => chords[trial.mode][home] < too_far)
-      expect (chords[end][home] < too_far) == (safe != [])
+      safe = near.filter(trial => distances[trial.mode][home] < too_far)
+      expect (distances[end][home] < too_far) == (safe != [])
       expect spoken.count(", then ") + 1
         == (if safe == [] { near } else { safe })
-          .map(trial => chords[home][trial.mode] + trial.presses.size)
+          .map(trial => distances[home][trial.mode] + trial.presses.size)
           .min()
       if home == 0 { expect listed.ends_with(line) }
     }
@@ -88,15 +89,15 @@ test "the ways to enter a mode agree with trying everything on the old lookup" (
   source = random_source(seed)
   map = keymap_of(source)
   old_table = OldTable.load(Legacy.pack(source))
-  chords = distances(try_everything(source), map.modes.size)
+  distances = find_distances(try_everything(source), map.modes.size)
   listed = reference.reference(map, old_table).last_items(map.modes.size)
   for home in 0..map.modes.size {
-    if chords[0][home] == too_far {
+    if distances[0][home] == too_far {
       expect Viewpoint.in_mode(map, home) is none
       continue
     }
 
-    for mode, fewest in chords[home] {
+    for mode, fewest in distances[home] {
       advice = ask(source, home, :enter(mode))
       expect advice.is_possible == (fewest < too_far)
       if mode == home or fewest == too_far {
@@ -106,13 +107,13 @@ test "the ways to enter a mode agree with trying everything on the old lookup" (
           "You cannot enter m{mode} mode from m{home} mode."
         }
 
-        expect_frame(old_table, chords, home, advice.lines, [answer], home)
+        expect_frame(old_table, distances, home, advice.lines, [answer], home)
         continue
       }
 
       line = advice.lines.first_where(line => line.starts_with("To enter")) else panic("no keys")
-      expect_way(old_table, chords, line, home, mode)
-      expect_frame(old_table, chords, home, advice.lines, [line], mode)
+      expect_way(old_table, distances, line, home, mode)
+      expect_frame(old_table, distances, home, advice.lines, [line], mode)
       if home == 0 { expect listed[mode].contains(line) }
     }
   }

@@ -1,6 +1,8 @@
 import ./chords { Chord }
+import ./sources { keymap_of }
+import ./trials { Trial, try_everything }
 import ./winners { find_moves }
-import ./worlds { Trial, keymap_of, random_source, try_everything }
+import ./worlds { random_source }
 
 // The sequences that fire a binding in a mode.
 fn keys_for(trials: [Trial], mode: Size, binding: Size) -> List<List<Chord>> {

@@ -1,4 +1,4 @@
-import ./worlds { keymap_of }
+import ./sources { keymap_of }
 
 // The chord that the old writer makes of a word.
 fn written_chord(word: Str) -> u64? {

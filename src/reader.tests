@@ -1,6 +1,7 @@
 import random
 import ./legacy { Legacy, OldTable, Unreadable }
-import ./worlds { source_of, wide_keymap }
+import ./sources { source_of }
+import ./worlds { wide_keymap }
 
 fn sample() -> List<u8> {
   Legacy.pack("""

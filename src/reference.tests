@@ -1,9 +1,9 @@
 import random
 import ./legacy { Legacy }
-import ./worlds {
-  distances, follow, keymap_of, number_between, random_source, source_of, too_far, try_everything,
-  wide_keymap,
-}
+import ./listener { follow, number_between }
+import ./sources { keymap_of, source_of }
+import ./trials { find_distances, too_far, try_everything }
+import ./worlds { random_source, wide_keymap }
 
 fn reference_of(source: Str) -> List<Line> {
   reference(keymap_of(source), OldTable.load(Legacy.pack(source)))
@@ -66,7 +66,7 @@ fn outline(line: Str) -> Text {
 test "a mode's line gives its layer, its typing, and the shortest ways in and back" (seed: u64) {
   source = random_source(seed)
   declared = source.lines().filter(line => line.starts_with("mode"))
-  chords = distances(try_everything(source), declared.size)
+  distances = find_distances(try_everything(source), declared.size)
   lines = reference_of(source)
   for mode, line in lines.last_items(declared.size) {
     var expected = "The m{mode} mode "
@@ -80,15 +80,15 @@ test "a mode's line gives its layer, its typing, and the shortest ways in and ba
       "types text. "
     }
 
-    way_in = "To enter m{mode} mode, press {chords[0][mode]}."
+    way_in = "To enter m{mode} mode, press {distances[0][mode]}."
     expected += if mode == 0 {
       "You start there."
-    } else if chords[0][mode] == too_far {
+    } else if distances[0][mode] == too_far {
       "You cannot enter it."
-    } else if chords[mode][0] == too_far {
+    } else if distances[mode][0] == too_far {
       "It has no way back. {way_in}"
     } else {
-      "{way_in} It has a way back. To enter m0 mode, press {chords[mode][0]}."
+      "{way_in} It has a way back. To enter m0 mode, press {distances[mode][0]}."
     }
 
     expect outline(line) == expected

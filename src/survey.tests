@@ -1,4 +1,6 @@
-import ./worlds { distances, keymap_of, random_source, too_far, try_everything }
+import ./sources { keymap_of }
+import ./trials { find_distances, too_far, try_everything }
+import ./worlds { random_source }
 
 fn bindings_of(route: Route) -> List<Size> { route.moves.map(move => move.binding) }
 
@@ -75,14 +77,15 @@ test "the survey agrees with trying everything on the old lookup" (seed: u64) {
   source = random_source(seed)
   found = Survey(keymap_of(source))
   trials = try_everything(source)
-  chords = distances(trials, found.accesses.size)
+  distances = find_distances(trials, found.accesses.size)
 
   for mode, access in found.accesses {
     match access {
       :two_way(way_in, way_back) =>
-        expect (way_in.effort.0, way_back.effort.0) == (chords[0][mode], chords[mode][0])
-      :one_way(way_in) => expect (way_in.effort.0, too_far) == (chords[0][mode], chords[mode][0])
-      :no_way_in => expect chords[0][mode] == too_far
+        expect (way_in.effort.0, way_back.effort.0) == (distances[0][mode], distances[mode][0])
+      :one_way(way_in) =>
+        expect (way_in.effort.0, too_far) == (distances[0][mode], distances[mode][0])
+      :no_way_in => expect distances[0][mode] == too_far
     }
   }
 
@@ -90,12 +93,12 @@ test "the survey agrees with trying everything on the old lookup" (seed: u64) {
     runs = trials.filter(trial => {
       trial.answer is :ran(firing)
         and firing.target == "c{command}"
-        and chords[0][trial.mode] < too_far
+        and distances[0][trial.mode] < too_far
     })
 
-    safe = runs.filter(trial => chords[trial.mode][0] < too_far)
+    safe = runs.filter(trial => distances[trial.mode][0] < too_far)
     fewest = (if safe == [] { runs } else { safe })
-      .map(trial => chords[0][trial.mode] + trial.presses.size)
+      .map(trial => distances[0][trial.mode] + trial.presses.size)
       .min()
     match standing {
       :usable(route) => expect safe != [] and fewest == route.effort.0

@@ -1,6 +1,8 @@
 import ./legacy { Legacy, OldTable }
+import ./sources { keymap_of }
 import ./survey { Survey }
-import ./worlds { distances, keymap_of, random_source, random_spare, too_far, try_everything }
+import ./trials { find_distances, too_far, try_everything }
+import ./worlds { random_source, random_spare }
 
 test "a binding takes just the chords that stop typing when it's added to an empty file" (
   seed: u64,
@@ -9,14 +11,14 @@ test "a binding takes just the chords that stop typing when it's added to an emp
   map = keymap_of(source)
   names = source.cut_text("bind").0
   bare = OldTable.load(Legacy.pack(names))
-  chords = distances(try_everything(source), map.modes.size)[0]
+  distances = find_distances(try_everything(source), map.modes.size)
   inherited = List
     .filled_by(map.modes.size, mode => mode)
-    .filter(mode => chords[mode] < too_far)
+    .filter(mode => distances[0][mode] < too_far)
     .flat_map(mode => map.modes[mode].beneath)
   var typed = List<(Size, Chord)>()
   for mode in 0..map.modes.size {
-    if chords[mode] == too_far and inherited.has(mode) { continue }
+    if distances[0][mode] == too_far and inherited.has(mode) { continue }
     for chord in u64(1)..512 {
       if bare.replay(mode, [chord]) == [:typed] { typed.push((mode, chord)) }
     }

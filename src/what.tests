@@ -1,9 +1,10 @@
 import random
+import ./answers { expect_frame }
 import ./legacy { Legacy }
-import ./worlds {
-  Trial, between, distances, endings, expect_frame, heard_chord, keymap_of, mode_number,
-  random_presses, random_source, too_far, try_everything,
-}
+import ./listener { between, heard_chord }
+import ./sources { keymap_of }
+import ./trials { Trial, endings, find_distances, too_far, try_everything }
+import ./worlds { mode_number, random_presses, random_source }
 
 fn ask(source: Str, home: Size, pressed: [Chord]) -> List<Line> {
   map = keymap_of(source)
@@ -53,13 +54,13 @@ test "a sequence that can only end in a trap gets a warning, unless any keys get
 // Whether every trial that goes on from these chords enters a mode with no way back.
 fn is_cornered(
   trials: [Trial],
-  chords: [List<Int>],
+  distances: [List<Int>],
   home: Size,
   mode: Size,
   begun: [Chord],
 ) -> Bool {
   endings(trials, mode, begun).all(answer => {
-    answer is :entered(firing) and chords[mode_number(firing.target)][home] == too_far
+    answer is :entered(firing) and distances[mode_number(firing.target)][home] == too_far
   })
 }
 
@@ -70,14 +71,14 @@ test "before a catch-all for a trap, the warning comes just if the old lookup ha
   source =
     random_source(seed) + "mode m{trap}\nbind m0 s1 {each("*", "* *", "* s*")} enter m{trap}\n"
   trials = try_everything(source)
-  chords = distances(trials, trap + 1)
+  distances = find_distances(trials, trap + 1)
   for trial in trials {
     if trial.mode == 0
         and trial.presses[0] == 257
         and trial.presses.size <= 2
         and trial.answer is :waiting {
       expect (ask(source, 0, trial.presses)[0] == cornered_line("m0"))
-        == is_cornered(trials, chords, 0, 0, trial.presses)
+        == is_cornered(trials, distances, 0, 0, trial.presses)
     }
   }
 }
@@ -111,9 +112,9 @@ test "the whole answer is what the old lookup shows" (seed: u64) {
   old_table = OldTable.load(Legacy.pack(source))
   unbound = OldTable.load(Legacy.pack(source.cut_text("bind").0))
   trials = try_everything(source)
-  chords = distances(trials, map.modes.size)
+  distances = find_distances(trials, map.modes.size)
   for home in 0..map.modes.size {
-    if chords[0][home] == too_far { continue }
+    if distances[0][home] == too_far { continue }
 
     pressed = random_presses(edit rng, map)
     lines = ask(source, home, pressed)
@@ -148,14 +149,14 @@ test "the whole answer is what the old lookup shows" (seed: u64) {
 
       expected += [line] + losers
       if answer is :waiting
-          and chords[mode][home] < too_far
-          and is_cornered(trials, chords, home, mode, group) {
+          and distances[mode][home] < too_far
+          and is_cornered(trials, distances, home, mode, group) {
         expected.insert(0, cornered_line("m{home}"))
       }
 
       if answer is :entered(firing) { mode = mode_number(firing.target) }
     }
 
-    expect_frame(old_table, chords, home, lines, expected, mode, answers.last() == :waiting)
+    expect_frame(old_table, distances, home, lines, expected, mode, answers.last() == :waiting)
   }
 }

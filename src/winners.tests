@@ -1,6 +1,8 @@
 import random
 import ./legacy { Legacy, OldTable }
-import ./worlds { keymap_of, random_keys, random_source, source_of, try_everything, wide_keymap }
+import ./sources { keymap_of, source_of }
+import ./trials { try_everything }
+import ./worlds { random_keys, random_source, wide_keymap }
 
 // The bindings that can fire, each with its chords.
 fn firing(bindings: [Str]) -> List<(Size, List<chords.Chord>)> {
