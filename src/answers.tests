@@ -1,8 +1,29 @@
-// Slow models of the parts that the answers of `how` and `what` share.
+// Asks `how` and `what`, and has slow models of the parts that their answers share.
+import ./chords { Chord }
+import ./how { Advice }
+import ./keymap { Action, Keymap }
 import ./legacy { OldTable }
 import ./listener { between, follow }
+import ./sources { keymap_of, old_table_of }
 import ./speech { Line }
 import ./trials { too_far }
+import ./viewpoint { Viewpoint }
+import ./what
+
+pub type Asker { map: Keymap, old_table: OldTable, view: Viewpoint }
+
+// Begins a question from the mode `home`, as in `ask(source, 0).what(pressed)`.
+pub fn ask(source: Str, home: Size) -> Asker {
+  map = keymap_of(source)
+  view = Viewpoint.in_mode(map, home) else panic("the mode can't be entered")
+  Asker { map, old_table: old_table_of(source), view }
+}
+
+pub fn Asker.how(self, goal: Action) -> Advice { how.how(@map, @old_table, @view, goal) }
+
+pub fn Asker.what(self, pressed: [Chord]) -> List<Line> {
+  what.what(@map, @old_table, @view, pressed)
+}
 
 // Expects the sentence to give the fewest chords from one mode to another.
 pub fn expect_way(

@@ -1,12 +1,11 @@
 import random
-import ./legacy { Legacy }
 import ./listener { between, follow, heard_chord, number_between }
-import ./sources { keymap_of, source_of }
+import ./sources { keymap_of, mode_count, old_table_of, source_of }
 import ./trials { Trial, endings, find_distances, too_far, try_everything }
-import ./worlds { mode_number, random_source, random_spare, wide_keymap }
+import ./worlds { mode_number, random_source, random_spare, wide_keymap, with_dead_end }
 
 fn report_of(source: Str, spare: [Chord] = []) -> Report {
-  Report(keymap_of(source), OldTable.load(Legacy.pack(source)), spare)
+  Report(keymap_of(source), old_table_of(source), spare)
 }
 
 test "every mode of a closed circle is a trap, but one that nobody can enter isn't" {
@@ -154,7 +153,7 @@ test "the examples work with all nine keys, and hyphens in every name" (seed: u6
 }
 
 fn try_examples(source: Str, spare: [Chord] = []) {
-  old_table = OldTable.load(Legacy.pack(source))
+  old_table = old_table_of(source)
   for line in report_of(source, spare).lines() {
     for sentence in line.trim_suffix(".").split_text(". ") {
       if sentence.cut_text(", press ") is (goal, some(keys)) {
@@ -198,7 +197,7 @@ fn expected_openings(map: Keymap, spare: [Chord], trials: [Trial]) -> List<Text>
   }
 
   for command in 0..map.commands.size {
-    runs = trials.filter(trial => trial.answer is :ran(firing) and firing.target == "c{command}")
+    runs = trials.filter(trial => trial.ran(command))
     places = runs.map(trial => trial.mode).filter(mode => reached.has(mode))
     if places.any(mode => not traps.has(mode)) { continue }
 
@@ -275,7 +274,7 @@ test "the conflicts are those that the old lookup shows, each once and in order"
 test "a hidden binding or an overlap names the binding that wins its example, and why" (seed: u64) {
   source = random_source(seed)
   map = keymap_of(source)
-  old_table = OldTable.load(Legacy.pack(source))
+  old_table = old_table_of(source)
   report = report_of(source)
   lines = report.conflicts.filter(line => line.contains("never fires")) + report.overlaps
   expect lines.size == find_losses(map, winners.find_moves(map)).size
@@ -337,10 +336,10 @@ test "the warning depends on the mode that's entered, and not on where the examp
 // Tries the keys of every line on the old lookup, to see which warning has to come before them.
 fn expect_warnings(source: Str, spare: [Chord]) {
   trials = try_everything(source)
-  distances = find_distances(trials, source.count("mode "))
+  distances = find_distances(trials, mode_count(source))
   is_trap =
     List.filled_by(distances.size, at => distances[0][at] < too_far and distances[at][0] == too_far)
-  old_table = OldTable.load(Legacy.pack(source))
+  old_table = old_table_of(source)
   for line in report_of(source, spare).lines() {
     if line.cut_text(", pressing ") is (opening, some(rest)) {
       mode = number_between(line, ". In m", " ")
@@ -377,7 +376,6 @@ test "keys have a warning earlier on their line just if they lead into a trap" (
 
 test "the same holds with a catch-all for a dead end, in any mode" (seed: u64) {
   source = random_source(seed)
-  end = source.count("mode ")
-  keys = each("* *", "1 * *", "1 s*")
-  expect_warnings("{source}mode m{end}\nbind m{seed % u64(end)} {keys} enter m{end}\n", [])
+  mode = Size(seed % u64(mode_count(source)))
+  expect_warnings(with_dead_end(source, mode, each("* *", "1 * *", "1 s*")), [])
 }

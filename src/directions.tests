@@ -1,6 +1,5 @@
-import ./legacy { Legacy }
 import ./listener { heard_chord }
-import ./sources { keymap_of }
+import ./sources { keymap_of, old_table_of }
 
 expect spoken_chord(0x100) == "space"
 expect spoken_chord(0x080) == "dot 8"
@@ -26,7 +25,7 @@ const route = [
 ]
 
 test "a route is spoken with the modes on its way" {
-  found = Directions.for_moves(keymap_of(source), OldTable.load(Legacy.pack(source)), route)
+  found = Directions.for_moves(keymap_of(source), old_table_of(source), route)
   expect found.instruction()
     == "To run say time, press space with dot 1 to enter tool box mode, then dots 1 2, then dot 3."
 }
@@ -40,12 +39,12 @@ test "a route is refused if the old lookup does anything else" {
     ("12 3", "12 4"),
     ("12 3", "12 3 4"),
   )
-  other = OldTable.load(Legacy.pack(source.replace(before, after)))
+  other = old_table_of(source.replace(before, after))
   expect Directions.for_moves(keymap_of(source), other, route) fails Disagreement {}
 }
 
 test "a chord isn't said to start a sequence unless the old lookup waits" {
-  old_table = OldTable.load(Legacy.pack(source))
+  old_table = old_table_of(source)
   expect Directions.for_first_chord(old_table, 1, 3).example(keymap_of(source))
     == "In tool box mode, pressing dots 1 2 will start a sequence."
   expect Directions.for_first_chord(old_table, 1, each(0x001, 0x101, 0x102)) fails Disagreement {}
@@ -61,8 +60,8 @@ test "groups are refused if the old lookup takes any of their chords another way
   )
   map = keymap_of(source)
   found = groups.find_groups(map, 0, [0x101, 1, 3, 12, 3, 4, 3])
-  expect Directions.for_groups(map, OldTable.load(Legacy.pack(source)), found).size == 5
+  expect Directions.for_groups(map, old_table_of(source), found).size == 5
 
-  other = OldTable.load(Legacy.pack(source.replace(before, after)))
+  other = old_table_of(source.replace(before, after))
   expect Directions.for_groups(map, other, found) fails Disagreement {}
 }

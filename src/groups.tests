@@ -1,7 +1,6 @@
 import random
 import ./chords { unpack }
-import ./legacy { Legacy, OldTable }
-import ./sources { keymap_of, source_of }
+import ./sources { keymap_of, old_table_of, source_of }
 import ./worlds { random_presses, random_source, wide_keymap }
 
 test "a wrong chord ends a group and isn't tried again, and only the last group can wait" {
@@ -20,7 +19,7 @@ test "the groups have every chord, and end where and as the old lookup's do" (se
   groups = find_groups(map, home, pressed)
   expect groups.flat_map(group => unpack(group.presses, group.length)) == pressed
   expect groups.flat_map(group => List.filled(group.length - 1, Ending.waiting) + [group.ending])
-    == OldTable.load(Legacy.pack(source)).replay(home, pressed).map(answer => match answer {
+    == old_table_of(source).replay(home, pressed).map(answer => match answer {
       :ran(firing) | :entered(firing) => Ending.fired(firing.binding)
       :typed => Ending.typed
       :ignored => Ending.ignored

@@ -1,18 +1,11 @@
-import ./answers { expect_frame, expect_way }
-import ./legacy { Legacy }
+import ./answers { ask, expect_frame, expect_way }
 import ./listener { follow, number_between }
 import ./reference
-import ./sources { keymap_of }
+import ./sources { keymap_of, old_table_of }
 import ./trials { find_distances, too_far, try_everything }
 import ./worlds { random_source }
 
 const keys: Str = embed "../examples/keys.txt"
-
-fn ask(source: Str, home: Size, goal: Action) -> Advice {
-  map = keymap_of(source)
-  view = Viewpoint.in_mode(map, home) else panic("the mode can't be entered")
-  how(map, OldTable.load(Legacy.pack(source)), view, goal)
-}
 
 test "in a trap, every answer begins by saying so" {
   (goal, answer) = each(
@@ -21,7 +14,7 @@ test "in a trap, every answer begins by saying so" {
     (Action.run(3), "You cannot run undo from tables mode."),
     (Action.run(4), "To run next line, press dot 4."),
   )
-  expect ask(keys, 3, goal).lines == ["You are in tables mode, which has no way back.", answer]
+  expect ask(keys, 3).how(goal).lines == ["You are in tables mode, which has no way back.", answer]
 }
 
 const two_traps = """
@@ -35,7 +28,7 @@ const two_traps = """
   """
 
 test "keys that lead from one trap into another get both warnings" {
-  expect ask(two_traps, 1, :enter(2)).lines == [
+  expect ask(two_traps, 1).how(:enter(2)).lines == [
     "You are in b mode, which has no way back.",
     "These keys leave you in c mode, which has no way back to b mode.",
     "To enter c mode, press space with dot 2.",
@@ -43,21 +36,21 @@ test "keys that lead from one trap into another get both warnings" {
 }
 
 test "a trapped command's line isn't added, since its keys start in the first mode" {
-  expect ask(two_traps, 2, :run(0)).lines[1..] == ["You cannot run x from c mode."]
+  expect ask(two_traps, 2).how(:run(0)).lines[1..] == ["You cannot run x from c mode."]
 }
 
 test "the ways to run a command agree with trying everything on the old lookup" (seed: u64) {
   source = random_source(seed)
   map = keymap_of(source)
-  old_table = OldTable.load(Legacy.pack(source))
+  old_table = old_table_of(source)
   trials = try_everything(source)
   distances = find_distances(trials, map.modes.size)
   for command, listed in reference.reference(map, old_table)[2..2 + map.commands.size] {
-    firings = trials.filter(trial => trial.answer is :ran(firing) and firing.target == "c{command}")
+    firings = trials.filter(trial => trial.ran(command))
     for home in 0..map.modes.size {
       if distances[0][home] == too_far { continue }
 
-      advice = ask(source, home, :run(command))
+      advice = ask(source, home).how(:run(command))
       near = firings.filter(trial => distances[home][trial.mode] < too_far)
       expect advice.is_possible == (near != [])
       if near == [] {
@@ -88,7 +81,7 @@ test "the ways to run a command agree with trying everything on the old lookup" 
 test "the ways to enter a mode agree with trying everything on the old lookup" (seed: u64) {
   source = random_source(seed)
   map = keymap_of(source)
-  old_table = OldTable.load(Legacy.pack(source))
+  old_table = old_table_of(source)
   distances = find_distances(try_everything(source), map.modes.size)
   listed = reference.reference(map, old_table).last_items(map.modes.size)
   for home in 0..map.modes.size {
@@ -98,7 +91,7 @@ test "the ways to enter a mode agree with trying everything on the old lookup" (
     }
 
     for mode, fewest in distances[home] {
-      advice = ask(source, home, :enter(mode))
+      advice = ask(source, home).how(:enter(mode))
       expect advice.is_possible == (fewest < too_far)
       if mode == home or fewest == too_far {
         answer = if mode == home {

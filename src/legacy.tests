@@ -1,4 +1,5 @@
 // These tests call the real C code.
+import ./sources { old_table_of }
 
 test "the writer lays out a file as FORMAT.md says" {
   source = """
@@ -85,9 +86,7 @@ const layered = """
   bind top s1 1 run b
   """
 
-fn replay(presses: [Chord]) -> List<Answer> {
-  OldTable.load(Legacy.pack(layered)).replay(0, presses)
-}
+fn replay(presses: [Chord]) -> List<Answer> { old_table_of(layered).replay(0, presses) }
 
 fn ran(binding: Size, target: Str) -> Answer { :ran(Firing { binding, target }) }
 

@@ -1,5 +1,5 @@
 import ./chords { Chord }
-import ./sources { keymap_of }
+import ./sources { binding_lines, keymap_of, without_bindings }
 import ./trials { Trial, try_everything }
 import ./winners { find_moves }
 import ./worlds { random_source }
@@ -18,8 +18,8 @@ test "a binding loses keys if the old lookup gives it more when alone, or in the
   map = keymap_of(source)
   trials = try_everything(source)
   var expected = List<(Size, Size, Extent)>()
-  for binding, line in source.lines().filter(line => line.starts_with("bind")) {
-    alone = try_everything(source.cut_text("bind").0 + line)
+  for binding, line in binding_lines(source) {
+    alone = try_everything(without_bindings(source) + line)
     for mode in 0..map.modes.size {
       if keys_for(alone, mode, 0).is_empty() { continue }
 

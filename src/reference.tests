@@ -1,13 +1,10 @@
 import random
-import ./legacy { Legacy }
 import ./listener { follow, number_between }
-import ./sources { keymap_of, source_of }
+import ./sources { keymap_of, mode_lines, old_table_of, source_of }
 import ./trials { find_distances, too_far, try_everything }
 import ./worlds { random_source, wide_keymap }
 
-fn reference_of(source: Str) -> List<Line> {
-  reference(keymap_of(source), OldTable.load(Legacy.pack(source)))
-}
+fn reference_of(source: Str) -> List<Line> { reference(keymap_of(source), old_table_of(source)) }
 
 test "a file may have nothing but a mode" {
   expect reference_of("mode a silent")[1..] == [
@@ -41,7 +38,7 @@ test "the sequences work with all nine keys, and hyphens in every name" (seed: u
 }
 
 fn try_sequences(source: Str) {
-  old_table = OldTable.load(Legacy.pack(source))
+  old_table = old_table_of(source)
   for line in reference_of(source) {
     var mode = 0
     for sentence in line.trim_suffix(".").split_text(". ") {
@@ -65,7 +62,7 @@ fn outline(line: Str) -> Text {
 
 test "a mode's line gives its layer, its typing, and the shortest ways in and back" (seed: u64) {
   source = random_source(seed)
-  declared = source.lines().filter(line => line.starts_with("mode"))
+  declared = mode_lines(source)
   distances = find_distances(try_everything(source), declared.size)
   lines = reference_of(source)
   for mode, line in lines.last_items(declared.size) {

@@ -1,9 +1,26 @@
 // Makes what the tests need from the source of a binding file, and a source from a Keymap.
 import ./keymap { Keymap }
-import ./legacy { Legacy }
+import ./legacy { Legacy, OldTable }
 import ./reader
 
 pub fn keymap_of(source: Str) -> Keymap { reader.read_keymap(Legacy.pack(source)) }
+
+pub fn old_table_of(source: Str) -> OldTable { OldTable.load(Legacy.pack(source)) }
+
+pub fn mode_lines(source: Str) -> List<Str> {
+  source.lines().filter(line => line.starts_with("mode "))
+}
+
+pub fn mode_count(source: Str) -> Size { mode_lines(source).size }
+
+pub fn binding_lines(source: Str) -> List<Str> {
+  source.lines().filter(line => line.starts_with("bind "))
+}
+
+// The same modes and commands. Add one of the binding lines to see what it does with no rivals.
+pub fn without_bindings(source: Str) -> Text {
+  source.lines().filter(line => not line.starts_with("bind ")).join("\n") + "\n"
+}
 
 pub fn source_of(map: Keymap) -> Text {
   var source = ""

@@ -90,12 +90,7 @@ test "the survey agrees with trying everything on the old lookup" (seed: u64) {
   }
 
   for command, standing in found.commands {
-    runs = trials.filter(trial => {
-      trial.answer is :ran(firing)
-        and firing.target == "c{command}"
-        and distances[0][trial.mode] < too_far
-    })
-
+    runs = trials.filter(trial => trial.ran(command) and distances[0][trial.mode] < too_far)
     safe = runs.filter(trial => distances[trial.mode][0] < too_far)
     fewest = (if safe == [] { runs } else { safe })
       .map(trial => distances[0][trial.mode] + trial.presses.size)

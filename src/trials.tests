@@ -1,6 +1,7 @@
 // What the old lookup does when every chord is tried on a file from `random_source`.
 import ./chords { Chord }
-import ./legacy { Answer, Legacy, OldTable }
+import ./legacy { Answer }
+import ./sources { mode_count, old_table_of }
 import ./worlds { mode_number }
 
 // Such a file only names dot 1, dot 2 and space, so dot 3 can stand for all the other keys.
@@ -13,11 +14,15 @@ pub fn Trial.fired(self) -> Size? {
   if @answer is :ran(firing) | :entered(firing) { firing.binding } else { none }
 }
 
+pub fn Trial.ran(self, command: Size) -> Bool {
+  @answer is :ran(firing) and firing.target == "c{command}"
+}
+
 // Tries every chord in every mode, and goes on for as long as the old lookup waits.
 pub fn try_everything(source: Str) -> List<Trial> {
-  old_table = OldTable.load(Legacy.pack(source))
+  old_table = old_table_of(source)
   var trials = List<Trial>()
-  for mode in 0..source.count("mode ") {
+  for mode in 0..mode_count(source) {
     var unfinished: List<List<Chord>> = [[]]
     while unfinished.pop() is some(begun) {
       for chord in all_chords {

@@ -1,5 +1,4 @@
-import ./legacy { Legacy, OldTable }
-import ./sources { keymap_of }
+import ./sources { binding_lines, keymap_of, old_table_of, without_bindings }
 import ./survey { Survey }
 import ./trials { find_distances, too_far, try_everything }
 import ./worlds { random_source, random_spare }
@@ -9,8 +8,7 @@ test "a binding takes just the chords that stop typing when it's added to an emp
 ) {
   source = random_source(seed)
   map = keymap_of(source)
-  names = source.cut_text("bind").0
-  bare = OldTable.load(Legacy.pack(names))
+  bare = old_table_of(without_bindings(source))
   distances = find_distances(try_everything(source), map.modes.size)
   inherited = List
     .filled_by(map.modes.size, mode => mode)
@@ -24,8 +22,8 @@ test "a binding takes just the chords that stop typing when it's added to an emp
     }
   }
 
-  for binding, line in source.lines().filter(line => line.starts_with("bind")) {
-    bound = OldTable.load(Legacy.pack(names + line))
+  for binding, line in binding_lines(source) {
+    bound = old_table_of(without_bindings(source) + line)
     stopped = typed.filter(((mode, chord)) => bound.replay(mode, [chord]) != [:typed])
     for spare in [List<Chord>(), random_spare(seed)] {
       lost = stopped.filter(((_, chord)) => not spare.has(chord))

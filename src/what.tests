@@ -1,19 +1,12 @@
 import random
-import ./answers { expect_frame }
-import ./legacy { Legacy }
+import ./answers { ask, expect_frame }
 import ./listener { between, heard_chord }
-import ./sources { keymap_of }
+import ./sources { binding_lines, keymap_of, mode_count, old_table_of, without_bindings }
 import ./trials { Trial, endings, find_distances, too_far, try_everything }
-import ./worlds { mode_number, random_presses, random_source }
-
-fn ask(source: Str, home: Size, pressed: [Chord]) -> List<Line> {
-  map = keymap_of(source)
-  view = Viewpoint.in_mode(map, home) else panic("the mode can't be entered")
-  what(map, OldTable.load(Legacy.pack(source)), view, pressed)
-}
+import ./worlds { mode_number, random_presses, random_source, with_dead_end }
 
 test "a sequence takes over typing even if it's dropped or unfinished" {
-  expect ask("mode a\nbind a 1 2 enter a", 0, [1, 1, 256, 1]) == [
+  expect ask("mode a\nbind a 1 2 enter a", 0).what([1, 1, 256, 1]) == [
     "In a mode, pressing dot 1, then dot 1 will do nothing. That takes over ordinary typing.",
     "In a mode, pressing space will type text.",
     "In a mode, pressing dot 1 will wait for another chord. That takes over ordinary typing.",
@@ -21,7 +14,7 @@ test "a sequence takes over typing even if it's dropped or unfinished" {
 }
 
 test "keys that stop in a trap get the warning even if the keyboard is waiting" {
-  lines = ask("mode a\nmode b over a\nbind a s1 enter b\nbind b s2 1 enter b", 0, [257, 258])
+  lines = ask("mode a\nmode b over a\nbind a s1 enter b\nbind b s2 1 enter b", 0).what([257, 258])
   expect lines[0] == "These keys leave you in b mode, which has no way back to a mode."
 }
 
@@ -47,8 +40,8 @@ test "a sequence that can only end in a trap gets a warning, unless any keys get
     {way_out}
     bind b s1 * * enter trap
     """
-  expect (ask(source, 0, [258, 257])[0] == cornered_line("a")) == is_warned
-  expect (ask(source, 1, [257])[0] == cornered_line("b")) == is_warned
+  expect (ask(source, 0).what([258, 257])[0] == cornered_line("a")) == is_warned
+  expect (ask(source, 1).what([257])[0] == cornered_line("b")) == is_warned
 }
 
 // Whether every trial that goes on from these chords enters a mode with no way back.
@@ -67,17 +60,15 @@ fn is_cornered(
 test "before a catch-all for a trap, the warning comes just if the old lookup has no way out" (
   seed: u64,
 ) {
-  trap = random_source(seed).count("mode ")
-  source =
-    random_source(seed) + "mode m{trap}\nbind m0 s1 {each("*", "* *", "* s*")} enter m{trap}\n"
+  source = with_dead_end(random_source(seed), 0, each("s1 *", "s1 * *", "s1 * s*"))
   trials = try_everything(source)
-  distances = find_distances(trials, trap + 1)
+  distances = find_distances(trials, mode_count(source))
   for trial in trials {
     if trial.mode == 0
         and trial.presses[0] == 257
         and trial.presses.size <= 2
         and trial.answer is :waiting {
-      expect (ask(source, 0, trial.presses)[0] == cornered_line("m0"))
+      expect (ask(source, 0).what(trial.presses)[0] == cornered_line("m0"))
         == is_cornered(trials, distances, 0, 0, trial.presses)
     }
   }
@@ -87,8 +78,8 @@ test "before a catch-all for a trap, the warning comes just if the old lookup ha
 fn expected_losers(source: Str, mode: Size, group: [Chord], fired: Size) -> List<Text> {
   map = keymap_of(source)
   var lines = List<Text>()
-  for at, line in source.lines().filter(line => line.starts_with("bind")) {
-    alone = OldTable.load(Legacy.pack(source.cut_text("bind").0 + line)).replay(mode, group)
+  for at, line in binding_lines(source) {
+    alone = old_table_of(without_bindings(source) + line).replay(mode, group)
     if at == fired or alone.has(:typed) or alone.has(:ignored) { continue }
 
     reason = if alone.last() == :waiting {
@@ -109,15 +100,15 @@ test "the whole answer is what the old lookup shows" (seed: u64) {
   var rng = random.new(seed)
   source = random_source(seed)
   map = keymap_of(source)
-  old_table = OldTable.load(Legacy.pack(source))
-  unbound = OldTable.load(Legacy.pack(source.cut_text("bind").0))
+  old_table = old_table_of(source)
+  unbound = old_table_of(without_bindings(source))
   trials = try_everything(source)
   distances = find_distances(trials, map.modes.size)
   for home in 0..map.modes.size {
     if distances[0][home] == too_far { continue }
 
     pressed = random_presses(edit rng, map)
-    lines = ask(source, home, pressed)
+    lines = ask(source, home).what(pressed)
     answers = old_table.replay(home, pressed)
     var accounts = lines.filter(line => line.starts_with("In ")), expected = List<Text>()
     var mode = home, from = 0

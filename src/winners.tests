@@ -1,6 +1,5 @@
 import random
-import ./legacy { Legacy, OldTable }
-import ./sources { keymap_of, source_of }
+import ./sources { keymap_of, old_table_of, source_of }
 import ./trials { try_everything }
 import ./worlds { random_keys, random_source, wide_keymap }
 
@@ -33,7 +32,7 @@ test "a binding has a move exactly if the old lookup can fire it" (seed: u64) {
     try_everything(source).filter_map(trial => trial.fired().map(index => (trial.mode, index)))
   expect Set.of(moves.map(move => (move.mode, move.binding))) == Set.of(fired)
 
-  old_table = OldTable.load(Legacy.pack(source))
+  old_table = old_table_of(source)
   for move in moves {
     length = map.bindings[move.binding].length
     answer = old_table.replay(move.mode, chords.unpack(move.presses, length))[length - 1]
@@ -57,7 +56,7 @@ fn presses_near(edit rng: random.Rng, pattern: Pattern) -> Presses {
 test "the old lookup picks the same winner with all nine keys and many layers" (seed: u64) {
   var rng = random.new(seed)
   map = wide_keymap(edit rng)
-  old_table = OldTable.load(Legacy.pack(source_of(map)))
+  old_table = old_table_of(source_of(map))
   for binding in map.bindings {
     presses = presses_near(edit rng, binding.pattern)
     for mode in [binding.mode, rng.below(32)] {

@@ -2,6 +2,7 @@
 import random
 import ./chords { Chord, Pattern }
 import ./keymap { Action, Binding, Keymap, Mode, Name }
+import ./sources { mode_count }
 
 // These only name dot 1, dot 2 and space, so bindings often collide, and every sequence can be
 // tried.
@@ -21,8 +22,8 @@ fn random_chord(edit rng: random.Rng) -> Text {
 // Its modes are m0, m1 and so on, and its commands are c0 to c4.
 pub fn random_source(seed: u64) -> Text {
   var rng = random.new(seed), source = ""
-  mode_count = 1 + rng.below(5)
-  for mode in 0..mode_count {
+  modes = 1 + rng.below(5)
+  for mode in 0..modes {
     source += "mode m{mode}"
     if mode > 0 and rng.below(2) == 0 { source += " over m{rng.below(mode)}" }
     source += if rng.below(3) == 0 { " silent\n" } else { "\n" }
@@ -30,19 +31,25 @@ pub fn random_source(seed: u64) -> Text {
 
   for command in 0..5 { source += "command c{command}\n" }
   for _ in 0..rng.below(20) {
-    source += "bind m{rng.below(mode_count)}"
+    source += "bind m{rng.below(modes)}"
     for _ in 0..[1, 1, 1, 1, 2, 2, 2, 3, 3, 4][rng.below(10)] {
       source += " {random_chord(edit rng)}"
     }
 
     if rng.below(2) == 0 {
-      source += " enter m{rng.below(mode_count)}\n"
+      source += " enter m{rng.below(modes)}\n"
     } else {
       source += " run c{rng.below(5)}\n"
     }
   }
 
   source
+}
+
+// Adds a last mode that no keys leave, and a last binding that enters it from `mode`.
+pub fn with_dead_end(source: Str, mode: Size, keys: Str) -> Text {
+  added = mode_count(source)
+  "{source}mode m{added}\nbind m{mode} {keys} enter m{added}\n"
 }
 
 pub fn mode_number(name: Str) -> Size {
