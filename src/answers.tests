@@ -3,7 +3,7 @@ import ./chords { Chord }
 import ./how { Advice }
 import ./keymap { Action, Keymap }
 import ./legacy { OldTable }
-import ./listener { between, follow }
+import ./listener { keys_in }
 import ./sources { keymap_of, old_table_of }
 import ./speech { Line }
 import ./trials { too_far }
@@ -33,10 +33,10 @@ pub fn expect_way(
   from: Size,
   to: Size,
 ) {
-  keys = between(sentence, ", press ", ".")
-  expect sentence == "To enter m{to} mode, press {keys}."
-  expect keys.count(", then ") + 1 == distances[from][to]
-  follow(old_table, from, keys, "enter m{to} mode")
+  heard = keys_in(sentence)
+  expect sentence == "To enter m{to} mode, press {heard.words}."
+  expect heard.presses().size == distances[from][to]
+  heard.follow(old_table, from)
 }
 
 // A slow model of the lines around an answer whose keys lead from `home` to `end`.

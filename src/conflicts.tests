@@ -1,5 +1,5 @@
 import random
-import ./listener { between, follow, heard_chord, number_between }
+import ./listener { between, find_keys, heard_chord, keys_in, number_between, sentences_of }
 import ./sources { keymap_of, mode_count, old_table_of, source_of }
 import ./trials { Trial, endings, find_distances, too_far, try_everything }
 import ./worlds { mode_number, random_source, random_spare, wide_keymap, with_dead_end }
@@ -155,12 +155,9 @@ test "the examples work with all nine keys, and hyphens in every name" (seed: u6
 fn try_examples(source: Str, spare: [Chord] = []) {
   old_table = old_table_of(source)
   for line in report_of(source, spare).lines() {
-    for sentence in line.trim_suffix(".").split_text(". ") {
-      if sentence.cut_text(", press ") is (goal, some(keys)) {
-        follow(old_table, 0, keys, goal.trim_prefix("To "))
-      } else if sentence.cut_text(", pressing ") is (place, some(rest)) {
-        (keys, some(goal)) = rest.cut_text(" will ") else panic("an example has an outcome")
-        follow(old_table, number_between(place, "In m", " mode"), keys, goal)
+    for sentence in sentences_of(line) {
+      if find_keys(sentence) is some(heard) {
+        heard.follow(old_table, heard.mode else 0)
       } else {
         expect not sentence.contains("dot") and not sentence.contains("space")
       }
@@ -279,8 +276,10 @@ test "a hidden binding or an overlap names the binding that wins its example, an
   lines = report.conflicts.filter(line => line.contains("never fires")) + report.overlaps
   expect lines.size == find_losses(map, winners.find_moves(map)).size
   for line in lines {
-    presses = between(line, ", pressing ", " will ").split_text(", then ").map(heard_chord)
-    answer = old_table.replay(number_between(line, ". In m", " "), presses)[presses.size - 1]
+    heard = keys_in(line)
+    mode = heard.mode else panic("the keys aren't an example")
+    presses = heard.presses()
+    answer = old_table.replay(mode, presses)[presses.size - 1]
     :ran(firing) | :entered(firing) = answer else panic("the example fires nothing")
     index = number_between(line, "Binding ", ",") - 1
     (loser, rival) = (map.bindings[index], map.bindings[firing.binding])
@@ -341,9 +340,9 @@ fn expect_warnings(source: Str, spare: [Chord]) {
     List.filled_by(distances.size, at => distances[0][at] < too_far and distances[at][0] == too_far)
   old_table = old_table_of(source)
   for line in report_of(source, spare).lines() {
-    if line.cut_text(", pressing ") is (opening, some(rest)) {
-      mode = number_between(line, ". In m", " ")
-      presses = rest.cut_text(" will ").0.split_text(", then ").map(heard_chord)
+    heard = find_keys(line) else continue
+    presses = heard.presses()
+    if heard.mode is some(mode) {
       answers = endings(trials, mode, presses)
       warning = if not answers.all(
         answer => answer is :entered(firing) and is_trap[mode_number(firing.target)]
@@ -355,17 +354,16 @@ fn expect_warnings(source: Str, spare: [Chord]) {
         "These keys leave you in an unfinished sequence, which has no way back to m0 mode. "
       }
 
-      expect opening.ends_with(". {warning}In m{mode} mode")
+      expect heard.opening.ends_with(". {warning}In m{mode} mode")
       expect line.count("no way back") == warning.count("no way back")
-    } else if line.cut_text(", press ") is (opening, some(keys)) {
-      presses = keys.trim_suffix(".").split_text(", then ").map(step => step.cut_text(" to ").0)
+    } else {
       var end = "m0"
-      for answer in old_table.replay(0, presses.map(heard_chord)) {
+      for answer in old_table.replay(0, presses) {
         if answer is :entered(firing) { end = firing.target }
       }
 
       expect is_trap[mode_number(end)]
-        == opening.replace(", which", "").contains("{end} mode has no way back")
+        == heard.opening.replace(", which", "").contains("{end} mode has no way back")
     }
   }
 }

@@ -1,5 +1,5 @@
 import ./answers { ask, expect_frame, expect_way }
-import ./listener { follow, number_between }
+import ./listener { keys_in, number_between }
 import ./reference
 import ./sources { keymap_of, old_table_of }
 import ./trials { find_distances, too_far, try_everything }
@@ -61,15 +61,16 @@ test "the ways to run a command agree with trying everything on the old lookup" 
       }
 
       line = advice.lines.first_where(line => line.starts_with("To run")) else panic("no keys")
-      spoken = line.trim_prefix("To run c{command}, press ").trim_suffix(".")
-      follow(old_table, home, spoken, "run c{command}")
-      entered = spoken.split_text(", then ").filter(step => step.contains(" to enter "))
-      end = entered.last().map(step => number_between(step, " to enter m", " ")) else home
+      heard = keys_in(line)
+      expect line == "To run c{command}, press {heard.words}."
+      heard.follow(old_table, home)
+      entered = heard.steps().filter(step => step.effect.starts_with("enter "))
+      end = entered.last().map(step => number_between(step.effect, "enter m", " ")) else home
       expect_frame(old_table, distances, home, advice.lines, [line], end)
 
       safe = near.filter(trial => distances[trial.mode][home] < too_far)
       expect (distances[end][home] < too_far) == (safe != [])
-      expect spoken.count(", then ") + 1
+      expect heard.presses().size
         == (if safe == [] { near } else { safe })
           .map(trial => distances[home][trial.mode] + trial.presses.size)
           .min()

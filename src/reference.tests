@@ -1,5 +1,5 @@
 import random
-import ./listener { follow, number_between }
+import ./listener { find_keys, number_between, sentences_of }
 import ./sources { keymap_of, mode_lines, old_table_of, source_of }
 import ./trials { find_distances, too_far, try_everything }
 import ./worlds { random_source, wide_keymap }
@@ -41,21 +41,19 @@ fn try_sequences(source: Str) {
   old_table = old_table_of(source)
   for line in reference_of(source) {
     var mode = 0
-    for sentence in line.trim_suffix(".").split_text(". ") {
+    for sentence in sentences_of(line) {
       if sentence == "It has a way back" { mode = number_between(line, "The m", " mode") }
-      (goal, some(keys)) = sentence.cut_text(", press ") else continue
-      follow(old_table, mode, keys, goal.trim_prefix("To "))
+      if find_keys(sentence) is some(heard) { heard.follow(old_table, mode) }
     }
   }
 }
 
 // A line's sentences, with the number of chords in place of each sequence.
 fn outline(line: Str) -> Text {
-  line.trim_suffix(".")
-    .split_text(". ")
+  sentences_of(line)
     .map(sentence => {
-      (goal, some(keys)) = sentence.cut_text(", press ") else return "{sentence}."
-      "{goal}, press {keys.count(", then ") + 1}."
+      heard = find_keys(sentence) else return "{sentence}."
+      "{heard.opening}, press {heard.presses().size}."
     })
     .join(" ")
 }

@@ -1,6 +1,6 @@
 import random
 import ./answers { ask, expect_frame }
-import ./listener { between, heard_chord }
+import ./listener { keys_in }
 import ./sources { binding_lines, keymap_of, mode_count, old_table_of, without_bindings }
 import ./trials { Trial, endings, find_distances, too_far, try_everything }
 import ./worlds { mode_number, random_presses, random_source, with_dead_end }
@@ -117,9 +117,9 @@ test "the whole answer is what the old lookup shows" (seed: u64) {
 
       group = pressed[from..at + 1]
       from = at + 1
-      keys = between(accounts.remove(0), ", pressing ", " will ")
-      expect keys.split_text(", then ").map(heard_chord) == group
-      var line = "In m{mode} mode, pressing {keys} will " + match answer {
+      heard = keys_in(accounts.remove(0))
+      expect heard.presses() == group
+      var line = "In m{mode} mode, pressing {heard.words} will " + match answer {
         :ran(firing) => "run {firing.target}."
         :entered(firing) => "enter {firing.target} mode."
         :typed => "type text."
