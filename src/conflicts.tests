@@ -8,6 +8,13 @@ fn report_of(source: Str, spare: [Chord] = []) -> Report {
   Report(keymap_of(source), old_table_of(source), spare)
 }
 
+fn takeovers_of(source: Str, spare: [Chord] = []) -> List<Text> {
+  report_of(source, spare).conflicts
+    .filter_map(line => line.cut_text("takes over ordinary typing. ").1.map(rest => "{rest}"))
+}
+
+// ---- Traps and unreachable modes ----
+
 test "every mode of a closed circle is a trap, but one that nobody can enter isn't" {
   report = report_of("""
     mode a
@@ -37,15 +44,12 @@ test "a mode that only lies beneath others is no conflict" {
   expect report.lines() == ["The file has 0 conflicts."]
 }
 
-test "a mode is in use however far it lies beneath a reachable one" {
+test "a mode isn't unreachable, however far it lies beneath one that can be entered" {
   source = "mode a\nmode b\nmode c over b\nmode d over c\nbind a s1 enter d\nbind b s1 enter a"
   expect report_of(source).conflicts == []
 }
 
-fn takeovers_of(source: Str, spare: [Chord] = []) -> List<Text> {
-  report_of(source, spare).conflicts
-    .filter_map(line => line.cut_text("takes over ordinary typing. ").1.map(rest => "{rest}"))
-}
+// ---- Takeovers ----
 
 test "typing is taken over by a chord, a wildcard or the start of a sequence" {
   (keys, expected) = each(
@@ -82,6 +86,15 @@ test "a mode that's only inherited has no typing to take over, but an unreachabl
   ]
 }
 
+test "a binding that enters a mode can take over typing, and a silent upper mode can be a trap" {
+  expect report_of("mode a\nmode b over a silent\nbind a 1 enter b").conflicts == [
+    "The b mode has no way back to a mode. To enter b mode, press dot 1.",
+    "Binding 1, in a mode, for entering b mode, takes over ordinary typing. "
+      + "It takes 1 chord in a mode. These keys leave you in b mode, which has no way back to a mode. "
+      + "In a mode, pressing dot 1 will enter b mode.",
+  ]
+}
+
 test "two bindings that take the same chord are both reported" {
   expect takeovers_of("mode a\ncommand x\nbind a 1 2 run x\nbind a 1 run x") == [
     "It takes 1 chord in a mode. Binding 2 takes the following chord too. "
@@ -95,6 +108,8 @@ test "a takeover's example names an earlier binding that wins it" {
     == "It takes 2 chords in a mode. Binding 1 takes the following chord too. "
       + "In a mode, pressing dot 1 will run x."
 }
+
+// ---- Spare chords ----
 
 test "a spare chord may run a command, enter a mode or begin a sequence, in any mode" {
   binding = each("a 7 run x", "a 7 enter b", "a 7 1 run x", "b 7 run x", "c 7 run x", "a s?7 run x")
@@ -132,6 +147,8 @@ test "spare chords change nothing but the takeovers" (seed: u64) {
     == plain.conflicts.filter(line => not line.contains("takes over"))
 }
 
+// ---- Hidden bindings and overlaps ----
+
 test "a sequence is hidden by a shorter binding from the mode beneath" {
   report = report_of("mode a\nmode b over a\nbind a s1 enter b\nbind b s1 2 enter a")
   expect report.conflicts == [
@@ -142,15 +159,34 @@ test "a sequence is hidden by a shorter binding from the mode beneath" {
   ]
 }
 
-test "a listener who tries each example gets what's promised" (seed: u64) {
-  try_examples(random_source(seed))
-  try_examples(random_source(seed), random_spare(seed))
+test "a hidden binding or an overlap names the binding that wins its example, and why" (seed: u64) {
+  source = random_source(seed)
+  map = keymap_of(source)
+  old_table = old_table_of(source)
+  report = report_of(source)
+  lines = report.conflicts.filter(line => line.contains("never fires")) + report.overlaps
+  expect lines.size == find_losses(map, winners.find_moves(map)).size
+  for line in lines {
+    heard = keys_in(line)
+    mode = heard.mode else panic("the keys aren't an example")
+    presses = heard.presses()
+    answer = old_table.replay(mode, presses)[presses.size - 1]
+    :ran(firing) | :entered(firing) = answer else panic("the example fires nothing")
+    index = number_between(line, "Binding ", ",") - 1
+    (loser, rival) = (map.bindings[index], map.bindings[firing.binding])
+    expect number_between(line, ". Binding ", " wins") == firing.binding + 1
+    expect match between(line, " wins because ", ".") {
+      "it is shorter" => rival.length < loser.length
+      "its mode lies above" =>
+        rival.length == loser.length and map.modes[rival.mode].beneath.has(loser.mode)
+      "it comes first" =>
+        rival.length == loser.length and rival.mode == loser.mode and firing.binding < index
+      else => false
+    }
+  }
 }
 
-test "the examples work with all nine keys, and hyphens in every name" (seed: u64) {
-  var rng = random.new(seed)
-  try_examples(source_of(wide_keymap(edit rng)))
-}
+// ---- Examples and their warnings ----
 
 fn try_examples(source: Str, spare: [Chord] = []) {
   old_table = old_table_of(source)
@@ -165,14 +201,102 @@ fn try_examples(source: Str, spare: [Chord] = []) {
   }
 }
 
-test "a binding that enters a mode can take over typing, and a silent upper mode can be a trap" {
-  expect report_of("mode a\nmode b over a silent\nbind a 1 enter b").conflicts == [
-    "The b mode has no way back to a mode. To enter b mode, press dot 1.",
-    "Binding 1, in a mode, for entering b mode, takes over ordinary typing. "
-      + "It takes 1 chord in a mode. These keys leave you in b mode, which has no way back to a mode. "
-      + "In a mode, pressing dot 1 will enter b mode.",
+// Tries the keys of every line on the old lookup, to see which warning has to come before them.
+fn expect_warnings(source: Str, spare: [Chord]) {
+  trials = try_everything(source)
+  distances = find_distances(trials, mode_count(source))
+  is_trap =
+    List.filled_by(distances.size, at => distances[0][at] < too_far and distances[at][0] == too_far)
+  old_table = old_table_of(source)
+  for line in report_of(source, spare).lines() {
+    heard = find_keys(line) else continue
+    presses = heard.presses()
+    if heard.mode is some(mode) {
+      answers = endings(trials, mode, presses)
+      warning = if not answers.all(
+        answer => answer is :entered(firing) and is_trap[mode_number(firing.target)]
+      ) {
+        ""
+      } else if old_table.replay(mode, presses).last() is some(:entered(firing)) {
+        "These keys leave you in {firing.target} mode, which has no way back to m0 mode. "
+      } else {
+        "These keys leave you in an unfinished sequence, which has no way back to m0 mode. "
+      }
+
+      expect heard.opening.ends_with(". {warning}In m{mode} mode")
+      expect line.count("no way back") == warning.count("no way back")
+    } else {
+      var end = "m0"
+      for answer in old_table.replay(0, presses) {
+        if answer is :entered(firing) { end = firing.target }
+      }
+
+      expect is_trap[mode_number(end)]
+        == heard.opening.replace(", which", "").contains("{end} mode has no way back")
+    }
+  }
+}
+
+test "a listener who tries each example gets what's promised" (seed: u64) {
+  try_examples(random_source(seed))
+  try_examples(random_source(seed), random_spare(seed))
+}
+
+test "the examples work with all nine keys, and hyphens in every name" (seed: u64) {
+  var rng = random.new(seed)
+  try_examples(source_of(wide_keymap(edit rng)))
+}
+
+test "an example that enters a trap has a warning just before its keys" {
+  expect takeovers_of("mode typing\nmode tables silent\nbind typing 78 enter tables") == [
+    "It takes 1 chord in typing mode. "
+      + "These keys leave you in tables mode, which has no way back to typing mode. "
+      + "In typing mode, pressing dots 7 8 will enter tables mode.",
   ]
 }
+
+test "an example that starts a sequence has a warning if every way to go on enters a trap" {
+  (bindings, is_warned) = each(
+    ("bind a 7 * enter trap", true),
+    ("bind a 7 s* enter trap\nbind a 7 * * enter trap", true),
+    ("bind a 7 * enter trap\nbind a 7 1 enter a", true),
+    ("bind a 7 1 enter a\nbind a 7 * enter trap", false),
+    ("bind a 7 s* enter trap", false),
+  )
+  warning = "These keys leave you in an unfinished sequence, which has no way back to a mode. "
+  expect takeovers_of("mode a\nmode trap\n{bindings}")[0]
+    == "It takes 1 chord in a mode. "
+      + (if is_warned { warning } else { "" })
+      + "In a mode, pressing dot 7 will start a sequence."
+}
+
+test "the warning depends on the mode that's entered, and not on where the example starts" {
+  (binding, is_warned) = each(
+    ("lost 1 enter trap", true),
+    ("lost 1 * enter trap", true),
+    ("trap 1 enter trap", true),
+    ("lost 1 enter lost", false),
+    ("lost 1 * enter lost", false),
+    ("trap 1 run x", false),
+    ("trap 1 2 enter trap", false),
+  )
+  source = "mode a\nmode trap\nmode lost\ncommand x\nbind a s1 enter trap\nbind {binding}"
+  expect takeovers_of(source)[0].contains("which has no way back to a mode. In ") == is_warned
+}
+
+test "keys have a warning earlier on their line just if they lead into a trap" (seed: u64) {
+  expect_warnings(random_source(seed), random_spare(seed))
+}
+
+test "with a catch-all for a dead end in any mode, just the keys into a trap have a warning" (
+  seed: u64,
+) {
+  source = random_source(seed)
+  mode = Size(seed % u64(mode_count(source)))
+  expect_warnings(with_dead_end(source, mode, each("* *", "1 * *", "1 s*")), [])
+}
+
+// ---- The whole list, against a slow model ----
 
 // A slow model of how each conflict's line begins, from trying everything on the old lookup.
 fn expected_openings(map: Keymap, spare: [Chord], trials: [Trial]) -> List<Text> {
@@ -266,114 +390,4 @@ test "the conflicts are those that the old lookup shows, each once and in order"
     expect lines.size == openings.size
     for at, opening in openings { expect lines[at].first_bytes(opening.size) == opening }
   }
-}
-
-test "a hidden binding or an overlap names the binding that wins its example, and why" (seed: u64) {
-  source = random_source(seed)
-  map = keymap_of(source)
-  old_table = old_table_of(source)
-  report = report_of(source)
-  lines = report.conflicts.filter(line => line.contains("never fires")) + report.overlaps
-  expect lines.size == find_losses(map, winners.find_moves(map)).size
-  for line in lines {
-    heard = keys_in(line)
-    mode = heard.mode else panic("the keys aren't an example")
-    presses = heard.presses()
-    answer = old_table.replay(mode, presses)[presses.size - 1]
-    :ran(firing) | :entered(firing) = answer else panic("the example fires nothing")
-    index = number_between(line, "Binding ", ",") - 1
-    (loser, rival) = (map.bindings[index], map.bindings[firing.binding])
-    expect number_between(line, ". Binding ", " wins") == firing.binding + 1
-    expect match between(line, " wins because ", ".") {
-      "it is shorter" => rival.length < loser.length
-      "its mode lies above" =>
-        rival.length == loser.length and map.modes[rival.mode].beneath.has(loser.mode)
-      "it comes first" =>
-        rival.length == loser.length and rival.mode == loser.mode and firing.binding < index
-      else => false
-    }
-  }
-}
-
-test "an example that enters a trap has a warning just before its keys" {
-  expect takeovers_of("mode typing\nmode tables silent\nbind typing 78 enter tables") == [
-    "It takes 1 chord in typing mode. "
-      + "These keys leave you in tables mode, which has no way back to typing mode. "
-      + "In typing mode, pressing dots 7 8 will enter tables mode.",
-  ]
-}
-
-test "an example that starts a sequence has a warning if every way to go on enters a trap" {
-  (bindings, is_warned) = each(
-    ("bind a 7 * enter trap", true),
-    ("bind a 7 s* enter trap\nbind a 7 * * enter trap", true),
-    ("bind a 7 * enter trap\nbind a 7 1 enter a", true),
-    ("bind a 7 1 enter a\nbind a 7 * enter trap", false),
-    ("bind a 7 s* enter trap", false),
-  )
-  warning = "These keys leave you in an unfinished sequence, which has no way back to a mode. "
-  expect takeovers_of("mode a\nmode trap\n{bindings}")[0]
-    == "It takes 1 chord in a mode. "
-      + (if is_warned { warning } else { "" })
-      + "In a mode, pressing dot 7 will start a sequence."
-}
-
-test "the warning depends on the mode that's entered, and not on where the example starts" {
-  (binding, is_warned) = each(
-    ("lost 1 enter trap", true),
-    ("lost 1 * enter trap", true),
-    ("trap 1 enter trap", true),
-    ("lost 1 enter lost", false),
-    ("lost 1 * enter lost", false),
-    ("trap 1 run x", false),
-    ("trap 1 2 enter trap", false),
-  )
-  source = "mode a\nmode trap\nmode lost\ncommand x\nbind a s1 enter trap\nbind {binding}"
-  expect takeovers_of(source)[0].contains("which has no way back to a mode. In ") == is_warned
-}
-
-// Tries the keys of every line on the old lookup, to see which warning has to come before them.
-fn expect_warnings(source: Str, spare: [Chord]) {
-  trials = try_everything(source)
-  distances = find_distances(trials, mode_count(source))
-  is_trap =
-    List.filled_by(distances.size, at => distances[0][at] < too_far and distances[at][0] == too_far)
-  old_table = old_table_of(source)
-  for line in report_of(source, spare).lines() {
-    heard = find_keys(line) else continue
-    presses = heard.presses()
-    if heard.mode is some(mode) {
-      answers = endings(trials, mode, presses)
-      warning = if not answers.all(
-        answer => answer is :entered(firing) and is_trap[mode_number(firing.target)]
-      ) {
-        ""
-      } else if old_table.replay(mode, presses).last() is some(:entered(firing)) {
-        "These keys leave you in {firing.target} mode, which has no way back to m0 mode. "
-      } else {
-        "These keys leave you in an unfinished sequence, which has no way back to m0 mode. "
-      }
-
-      expect heard.opening.ends_with(". {warning}In m{mode} mode")
-      expect line.count("no way back") == warning.count("no way back")
-    } else {
-      var end = "m0"
-      for answer in old_table.replay(0, presses) {
-        if answer is :entered(firing) { end = firing.target }
-      }
-
-      expect is_trap[mode_number(end)]
-        == heard.opening.replace(", which", "").contains("{end} mode has no way back")
-    }
-  }
-}
-
-test "keys have a warning earlier on their line just if they lead into a trap" (seed: u64) {
-  expect_warnings(random_source(seed), random_spare(seed))
-}
-
-test "the same holds with a catch-all for a dead end, in any mode" (seed: u64) {
-  source = random_source(seed)
-  mode = Size(seed % u64(mode_count(source)))
-  expect_warnings(with_dead_end(source, mode, each("* *", "1 * *", "1 s*")), [])
 }
