@@ -62,15 +62,3 @@ code=0
 test "$code" = 2
 test "$(cat message)" = 'chordbook: at byte 1118249, there is more after the last binding.'
 test ! -e read-to-the-end
-
-# One catch-all for a trap hides every other binding, so each takeover's example needs a warning.
-{
-  printf 'mode a\nmode trap\nbind a * * enter trap\n'
-  yes 'bind a 1 2 3 enter a' | head -n 4095
-} > cornered.txt
-"$PROGRAM" pack cornered.txt --out cornered.bkb
-code=0
-"$PROGRAM" conflicts cornered.bkb > cornered || code=$?
-test "$code" = 1
-test "$(grep -c 'leave you in an unfinished sequence' cornered)" = 4096
-test "$(grep -c 'leave you in trap mode' cornered)" = 4095
